@@ -1,0 +1,39 @@
+// The minutes for each day of a span, whether they're planned or worked.
+pub module
+
+import time { Date }
+import ./span { Span }
+
+pub type DayMinutes = Int where 0 <= it <= 24 * 60
+
+pub type Timesheet { pub readonly span: Span, pub readonly entries: List<DayMinutes?> }
+  claim @entries.size == @span.size()
+
+pub type RecordError = outside_span | already_recorded
+
+// Returns a timesheet with nothing recorded.
+pub fn Timesheet.new(span: Span) -> Timesheet {
+  Timesheet { span, entries: List.filled_by(span.size(), _ => none) }
+}
+
+pub fn Timesheet.record(edit self, date: Date, minutes: DayMinutes) {
+  spec index = date.day_number() - (old @span).first
+  claim @span == old @span
+  claim succeeds == (@span.has(date.day_number()) and (old @entries)[index] is none)
+  claim @entries
+    == if succeeds { (old @entries).with_item_at(index, minutes) } else { old @entries }
+
+  day = date.day_number()
+  if not @span.has(day) { fail RecordError.outside_span }
+  if @entries[day - @span.first] is not none { fail RecordError.already_recorded }
+
+  @entries[day - @span.first] = minutes
+}
+
+// Returns each day's minutes, with 0 for a day that has no record.
+pub fn Timesheet.minutes(self) -> List<DayMinutes> { @entries.map(entry => entry else 0) }
+
+pub fn Timesheet.first_unrecorded(self) -> Date? {
+  index = try @entries.find_where(entry => entry is none)
+  Date.from_day_number(@span.first + index)
+}
