@@ -1,9 +1,38 @@
 // Helpers that the library's tests share.
 import time { Date }
+import ./agreement { Agreement }
+import ./calendar { Calendar }
 import ./span { Span }
+import ./timesheet { DayMinutes }
 
 pub fn date(text: Str) -> Date { Date.read(text) else panic("a test's date is valid") }
 
 pub fn dates(first: Str, last: Str) -> Span {
   Span.between(date(first), date(last)) else panic("a test's dates are in order")
+}
+
+// Returns days `first` to `last` of a test's period, in which day 0 is Thursday, April 1, 2027.
+pub fn days(first: Int, last: Int) -> Span {
+  start = date("2027-04-01").day_number()
+  Span { first: start + first, last: start + last }
+}
+
+// Returns the law's usual limits, for a period of this many days.
+pub fn usual_agreement(size: Int) -> Agreement {
+  Agreement {
+    period: days(0, size - 1),
+    standard_day: 8 * 60,
+    standard_week: 40 * 60,
+    max_day: 10 * 60,
+    max_week: 52 * 60,
+  }
+}
+
+// Converts each day's whole hours to minutes.
+pub fn hours(each_day: [Int]) -> List<DayMinutes> { each_day.map(count => DayMinutes(count * 60)) }
+
+pub fn days_off(count: Int) -> List<DayMinutes> { List.filled(count, DayMinutes(0)) }
+
+pub fn usual_calendar(planned: [DayMinutes]) -> Calendar {
+  Calendar { agreement: usual_agreement(planned.size), planned }
 }

@@ -1,0 +1,27 @@
+// The limits that the plant and its workers agreed on. All times are in minutes.
+pub module
+
+import ./span { Span }
+import ./timesheet { DayMinutes }
+
+pub type WeekMinutes = Int where 0 <= it <= 7 * 24 * 60
+pub type Period = Span where it.is_at_most_a_year()
+
+pub data Agreement {
+  period: Period,  // the days that hours are averaged over
+
+  // Work beyond these is overtime, unless a valid calendar plans it.
+  standard_day: DayMinutes,
+  standard_week: WeekMinutes,
+
+  // The most that a calendar may plan.
+  max_day: DayMinutes,
+  max_week: WeekMinutes,
+}
+
+// Returns the most minutes that these days can hold and still average no more than a standard week.
+pub fn Agreement.standard_minutes(self, days: Span) -> Int {
+  claim 7 * result <= @standard_week * days.size() < 7 * (result + 1)
+
+  @standard_week * days.size() / 7
+}

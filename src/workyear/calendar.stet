@@ -1,0 +1,91 @@
+// A calendar of planned hours, and the checks that it keeps its agreement.
+pub module
+
+import time { Date }
+import ./agreement { Agreement }
+import ./span { Span }
+import ./timesheet { DayMinutes, Timesheet }
+import ./validity
+
+// `planned` has the minutes for each day of the agreement's period, with 0 for a day off.
+pub data Calendar { agreement: Agreement, planned: List<DayMinutes> }
+  where planned.size == agreement.period.size()
+
+// The limits that a calendar can break. The average is what the whole period may hold.
+pub type Rule = max_day | max_week | average_week
+
+// Something that was counted over a span, and the most that a rule allows there.
+pub data Measure { rule: Rule, span: Span, found: Int, limit: Int }
+
+// A measure that's over its limit.
+pub type Breach = Measure where it.found > it.limit
+
+pub data UnplannedDay { date: Date }
+
+// Fails unless `plan`, which is for the agreement's period, has a record for every day. A forgotten
+// day isn't taken as a day off, since that could make an invalid calendar pass.
+pub fn Calendar.new(take agreement: Agreement, plan: Timesheet) -> Calendar {
+  require plan.span == agreement.period
+
+  if plan.first_unrecorded() is some(date) { fail UnplannedDay { date } }
+  Calendar { agreement, planned: plan.minutes() }
+}
+
+pub fn Calendar.planned_minutes(self, days: Span) -> Int {
+  require @agreement.period.covers(days)
+
+  start = days.first - @agreement.period.first
+  @planned[start..start + days.size()].sum(minutes => Int(minutes))
+}
+
+// Returns every breach of the agreement, in the order of the rules and then by date.
+pub fn Calendar.breaches(self) -> List<Breach> {
+  claim result.is_empty() == validity.keeps_agreement(@agreement, @planned)
+
+  measures = @measure_days() + @measure_weeks() + [@measure_average()]
+  measures.filter_map(measure => Breach.of(measure))
+}
+
+pub fn Calendar.is_valid(self) -> Bool {
+  claim result == validity.keeps_agreement(@agreement, @planned)
+
+  @breaches().is_empty()
+}
+
+spec fn are_within_limits(measures: [Measure]) -> Bool {
+  every measure in measures { measure.found <= measure.limit }
+}
+
+fn Calendar.measure_days(self) -> List<Measure> {
+  claim are_within_limits(result) == validity.keeps_max_day(@agreement, @planned)
+
+  List.filled_by(@planned.size, index => Measure {
+    rule: :max_day,
+    span: Span.of_day(@agreement.period.first + index),
+    found: @planned[index],
+    limit: @agreement.max_day,
+  })
+}
+
+fn Calendar.measure_weeks(self) -> List<Measure> {
+  claim are_within_limits(result) == validity.keeps_max_week(@agreement, @planned)
+
+  @agreement.period.weeks().map(week => Measure {
+    rule: :max_week,
+    span: week,
+    found: @planned_minutes(week),
+    limit: @agreement.max_week,
+  })
+}
+
+fn Calendar.measure_average(self) -> Measure {
+  claim (result.found <= result.limit) == validity.keeps_average(@agreement, @planned)
+
+  period = @agreement.period
+  Measure {
+    rule: :average_week,
+    span: period,
+    found: @planned_minutes(period),
+    limit: @agreement.standard_minutes(period),
+  }
+}

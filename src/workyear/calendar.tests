@@ -1,0 +1,39 @@
+import ./fixtures { date, days, days_off, hours, usual_agreement, usual_calendar }
+
+fn breach(rule: Rule, span: Span, found: Int, limit: Int) -> Breach {
+  Measure { rule, span, found, limit }
+}
+
+test "every day of the period has to be planned" {
+  var plan = Timesheet(days(0, 1))
+  plan.record(date("2027-04-01"), 480)
+  expect Calendar(usual_agreement(2), plan) fails UnplannedDay { date: date("2027-04-02") }
+
+  plan.record(date("2027-04-02"), 0)
+  expect Calendar(usual_agreement(2), plan).planned == [480, 0]
+}
+
+test "a long week can be traded for a short one" {
+  expect usual_calendar(hours([10, 10, 10, 10, 10, 2, 0, 7, 7, 7, 7, 0, 0, 0])).is_valid()
+}
+
+test "a day may not be a minute over the maximum" {
+  expect usual_calendar([600, 601, 0, 0, 0, 0, 0]).breaches()
+    == [breach(:max_day, days(1, 1), 601, 600)]
+}
+
+test "a week may not be a minute over the maximum" {
+  expect usual_calendar(days_off(7) + [600, 600, 600, 600, 600, 121, 0]).breaches()
+    == [breach(:max_week, days(7, 13), 3121, 3120)]
+}
+
+test "the period may not average more than a standard week" {
+  expect usual_calendar(hours([8, 8, 8, 8, 8, 0, 0]) + [342]).is_valid()
+  expect usual_calendar(hours([8, 8, 8, 8, 8, 0, 0]) + [343]).breaches()
+    == [breach(:average_week, days(0, 7), 2743, 2742)]
+}
+
+test "a year holds 2085:42, or 2091:25 with a leap day" {
+  expect usual_agreement(365).standard_minutes(days(0, 364)) == 2085 * 60 + 42
+  expect usual_agreement(366).standard_minutes(days(0, 365)) == 2091 * 60 + 25
+}

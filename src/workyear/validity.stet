@@ -1,0 +1,33 @@
+// What it means for a calendar to keep its agreement. These definitions are only for claims, and
+// are kept apart from the checks in calendar.stet so that one slip can't change both. Days and
+// weeks are numbered from 0, at the start of the period.
+import ./agreement { Agreement }
+import ./timesheet { DayMinutes }
+
+pub spec fn keeps_agreement(agreement: Agreement, planned: [DayMinutes]) -> Bool {
+  keeps_max_day(agreement, planned)
+    and keeps_max_week(agreement, planned)
+    and keeps_average(agreement, planned)
+}
+
+pub spec fn keeps_max_day(agreement: Agreement, planned: [DayMinutes]) -> Bool {
+  every minutes in planned { minutes <= agreement.max_day }
+}
+
+pub spec fn keeps_max_week(agreement: Agreement, planned: [DayMinutes]) -> Bool {
+  every week in 0..week_count(planned) { days_of_week(planned, week).sum() <= agreement.max_week }
+}
+
+pub spec fn keeps_average(agreement: Agreement, planned: [DayMinutes]) -> Bool {
+  7 * planned.sum() <= agreement.standard_week * planned.size
+}
+
+pub spec fn week_count(planned: [DayMinutes]) -> Int { (planned.size + 6) / 7 }
+
+pub spec fn days_of_week(planned: [DayMinutes], week: Int) -> [DayMinutes] {
+  if 0 <= week < week_count(planned) {
+    planned[7 * week..min(7 * week + 7, planned.size)]
+  } else {
+    []
+  }
+}
