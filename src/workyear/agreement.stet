@@ -17,6 +17,10 @@ pub data Agreement {
   // The most that a calendar may plan.
   max_day: DayMinutes,
   max_week: WeekMinutes,
+
+  long_week: WeekMinutes,  // A week is long if it plans more than this.
+  max_long_weeks_in_a_row: Size,
+  max_long_weeks_per_quarter: Size,
 }
 
 // Returns the most minutes that these days can hold and still average no more than a standard week.

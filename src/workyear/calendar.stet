@@ -3,6 +3,7 @@ pub module
 
 import time { Date }
 import ./agreement { Agreement }
+import ./runs { are_all_true, find_runs }
 import ./span { Span }
 import ./timesheet { DayMinutes, Timesheet }
 import ./validity
@@ -12,7 +13,12 @@ pub data Calendar { agreement: Agreement, planned: List<DayMinutes> }
   where planned.size == agreement.period.size()
 
 // The limits that a calendar can break. The average is what the whole period may hold.
-pub type Rule = max_day | max_week | average_week
+pub type Rule =
+  | max_day
+  | max_week
+  | average_week
+  | max_long_weeks_in_a_row
+  | max_long_weeks_per_quarter
 
 // Something that was counted over a span, and the most that a rule allows there.
 pub data Measure { rule: Rule, span: Span, found: Int, limit: Int }
@@ -42,7 +48,11 @@ pub fn Calendar.planned_minutes(self, days: Span) -> Int {
 pub fn Calendar.breaches(self) -> List<Breach> {
   claim result.is_empty() == validity.keeps_agreement(@agreement, @planned)
 
-  measures = @measure_days() + @measure_weeks() + [@measure_average()]
+  measures = @measure_days()
+    + @measure_weeks()
+    + [@measure_average()]
+    + @measure_long_weeks_in_a_row()
+    + @measure_long_weeks_per_quarter()
   measures.filter_map(measure => Breach.of(measure))
 }
 
@@ -88,4 +98,42 @@ fn Calendar.measure_average(self) -> Measure {
     found: @planned_minutes(period),
     limit: @agreement.standard_minutes(period),
   }
+}
+
+fn Calendar.is_long(self, week: Span) -> Bool { @planned_minutes(week) > @agreement.long_week }
+
+fn Calendar.measure_long_weeks_in_a_row(self) -> List<Measure> {
+  claim are_within_limits(result) == validity.keeps_long_weeks_in_a_row(@agreement, @planned)
+
+  weeks = @agreement.period.weeks()
+  is_long = weeks.map(week => @is_long(week))
+  prove weeks.size == validity.week_count(@planned)
+  prove every week in 0..weeks.size {
+    is_long[week] == validity.is_long(@agreement, @planned, week)
+  }
+
+  prove every start in 0..weeks.size {
+    every end in start + 1..=weeks.size {
+      are_all_true(is_long, start, end) == validity.are_long(@agreement, @planned, start, end)
+    }
+  }
+
+  find_runs(is_long).map(run => Measure {
+    rule: :max_long_weeks_in_a_row,
+    span: Span { first: weeks[run.start].first, last: weeks[run.end - 1].last },
+    found: run.end - run.start,
+    limit: @agreement.max_long_weeks_in_a_row,
+  })
+}
+
+fn Calendar.measure_long_weeks_per_quarter(self) -> List<Measure> {
+  claim are_within_limits(result) == validity.keeps_long_weeks_per_quarter(@agreement, @planned)
+
+  weeks = @agreement.period.weeks()
+  @agreement.period.quarters().map(quarter => Measure {
+    rule: :max_long_weeks_per_quarter,
+    span: quarter,
+    found: weeks.count(week => quarter.has(week.first) and @is_long(week)),
+    limit: @agreement.max_long_weeks_per_quarter,
+  })
 }

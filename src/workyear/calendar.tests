@@ -37,3 +37,33 @@ test "a year holds 2085:42, or 2091:25 with a leap day" {
   expect usual_agreement(365).standard_minutes(days(0, 364)) == 2085 * 60 + 42
   expect usual_agreement(366).standard_minutes(days(0, 365)) == 2091 * 60 + 25
 }
+
+// Returns a calendar with a week for each letter: L is a minute over 48 hours, E is exactly 48, and
+// any other is a week off.
+fn calendar_of_weeks(letters: Str) -> Calendar {
+  var planned = List<DayMinutes>()
+  for letter in letters.bytes {
+    planned += match letter {
+      'L' => [480, 480, 480, 480, 480, 481, 0]
+      'E' => hours([8, 8, 8, 8, 8, 8, 0])
+      else => days_off(7)
+    }
+  }
+
+  usual_calendar(planned)
+}
+
+test "four long weeks in a row are too many, even across two quarters" {
+  expect calendar_of_weeks("...........LLLEL").is_valid()
+  expect calendar_of_weeks("...........LLLL").breaches()
+    == [breach(:max_long_weeks_in_a_row, days(77, 104), 4, 3)]
+}
+
+test "a long week counts in the quarter that it starts in" {
+  // The first quarter is exactly 13 weeks. The second ends on the first day of the 27th week.
+  expect calendar_of_weeks("L.L.L........L").is_valid()
+  expect calendar_of_weeks("L.L.L.......L.").breaches()
+    == [breach(:max_long_weeks_per_quarter, days(0, 90), 4, 3)]
+  expect calendar_of_weeks(".............L.L.L........L").breaches()
+    == [breach(:max_long_weeks_per_quarter, days(91, 182), 4, 3)]
+}

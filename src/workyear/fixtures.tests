@@ -25,6 +25,9 @@ pub fn usual_agreement(size: Int) -> Agreement {
     standard_week: 40 * 60,
     max_day: 10 * 60,
     max_week: 52 * 60,
+    long_week: 48 * 60,
+    max_long_weeks_in_a_row: 3,
+    max_long_weeks_per_quarter: 3,
   }
 }
 

@@ -2,12 +2,15 @@
 // are kept apart from the checks in calendar.stet so that one slip can't change both. Days and
 // weeks are numbered from 0, at the start of the period.
 import ./agreement { Agreement }
+import ./span { Span }
 import ./timesheet { DayMinutes }
 
 pub spec fn keeps_agreement(agreement: Agreement, planned: [DayMinutes]) -> Bool {
   keeps_max_day(agreement, planned)
     and keeps_max_week(agreement, planned)
     and keeps_average(agreement, planned)
+    and keeps_long_weeks_in_a_row(agreement, planned)
+    and keeps_long_weeks_per_quarter(agreement, planned)
 }
 
 pub spec fn keeps_max_day(agreement: Agreement, planned: [DayMinutes]) -> Bool {
@@ -20,6 +23,37 @@ pub spec fn keeps_max_week(agreement: Agreement, planned: [DayMinutes]) -> Bool 
 
 pub spec fn keeps_average(agreement: Agreement, planned: [DayMinutes]) -> Bool {
   7 * planned.sum() <= agreement.standard_week * planned.size
+}
+
+pub spec fn keeps_long_weeks_in_a_row(agreement: Agreement, planned: [DayMinutes]) -> Bool {
+  every start in 0..week_count(planned) {
+    every end in start + 1..=week_count(planned) {
+      if are_long(agreement, planned, start, end) {
+        end - start <= agreement.max_long_weeks_in_a_row
+      }
+    }
+  }
+}
+
+pub spec fn keeps_long_weeks_per_quarter(agreement: Agreement, planned: [DayMinutes]) -> Bool {
+  every quarter in agreement.period.quarters() {
+    long_weeks_starting_in(agreement, planned, quarter) <= agreement.max_long_weeks_per_quarter
+  }
+}
+
+pub spec fn long_weeks_starting_in(agreement: Agreement, planned: [DayMinutes], span: Span) -> Int {
+  range_list(0, week_count(planned)).count(
+    week => span.first <= agreement.period.first + 7 * week <= span.last
+      and is_long(agreement, planned, week)
+  )
+}
+
+pub spec fn are_long(agreement: Agreement, planned: [DayMinutes], start: Int, end: Int) -> Bool {
+  every week in start..end { is_long(agreement, planned, week) }
+}
+
+pub spec fn is_long(agreement: Agreement, planned: [DayMinutes], week: Int) -> Bool {
+  days_of_week(planned, week).sum() > agreement.long_week
 }
 
 pub spec fn week_count(planned: [DayMinutes]) -> Int { (planned.size + 6) / 7 }
