@@ -21,6 +21,12 @@ pub data Agreement {
   long_week: WeekMinutes,  // A week is long if it plans more than this.
   max_long_weeks_in_a_row: Size,
   max_long_weeks_per_quarter: Size,
+
+  max_workdays: Size,  // in the whole period
+  max_workdays_per_week: Size,
+  max_workdays_in_a_row: Size,
+  max_busy_workdays_in_a_row: Size,  // replaces the limit above within a busy season
+  busy_seasons: List<Span>,
 }
 
 // Returns the most minutes that these days can hold and still average no more than a standard week.
@@ -28,4 +34,20 @@ pub fn Agreement.standard_minutes(self, days: Span) -> Int {
   claim 7 * result <= @standard_week * days.size() < 7 * (result + 1)
 
   @standard_week * days.size() / 7
+}
+
+// Returns the limit on a run of workdays over these days, which is the strictest that any of them
+// has.
+pub fn Agreement.run_limit(self, days: Span) -> Size {
+  claim every day in days.first..=days.last { result <= @run_limit_on(day) }
+  claim any day in days.first..=days.last { result == @run_limit_on(day) }
+
+  var limit = @run_limit_on(days.first)
+  for day in days.first + 1..days.last + 1 { limit = min(limit, @run_limit_on(day)) }
+  limit
+}
+
+internal fn Agreement.run_limit_on(self, day: Int) -> Size {
+  is_busy = @busy_seasons.any(season => season.has(day))
+  if is_busy { @max_busy_workdays_in_a_row } else { @max_workdays_in_a_row }
 }

@@ -3,7 +3,7 @@ pub module
 
 import time { Date }
 import ./agreement { Agreement }
-import ./runs { are_all_true, find_runs }
+import ./runs { Run, are_all_true, find_runs }
 import ./span { Span }
 import ./timesheet { DayMinutes, Timesheet }
 import ./validity
@@ -19,6 +19,9 @@ pub type Rule =
   | average_week
   | max_long_weeks_in_a_row
   | max_long_weeks_per_quarter
+  | max_workdays
+  | max_workdays_per_week
+  | max_workdays_in_a_row
 
 // Something that was counted over a span, and the most that a rule allows there.
 pub data Measure { rule: Rule, span: Span, found: Int, limit: Int }
@@ -37,29 +40,44 @@ pub fn Calendar.new(take agreement: Agreement, plan: Timesheet) -> Calendar {
   Calendar { agreement, planned: plan.minutes() }
 }
 
-pub fn Calendar.planned_minutes(self, days: Span) -> Int {
+// Returns the minutes that are planned for each of these days.
+pub fn Calendar.plan_for(self, days: Span) -> [DayMinutes] {
   require @agreement.period.covers(days)
 
   start = days.first - @agreement.period.first
-  @planned[start..start + days.size()].sum(minutes => Int(minutes))
+  @planned[start..start + days.size()]
 }
+
+pub fn Calendar.planned_minutes(self, days: Span) -> Int {
+  @plan_for(days).sum(minutes => Int(minutes))
+}
+
+pub fn Calendar.workdays(self, days: Span) -> Int { @plan_for(days).count(minutes => minutes > 0) }
 
 // Returns every breach of the agreement, in the order of the rules and then by date.
 pub fn Calendar.breaches(self) -> List<Breach> {
   claim result.is_empty() == validity.keeps_agreement(@agreement, @planned)
 
-  measures = @measure_days()
-    + @measure_weeks()
-    + [@measure_average()]
-    + @measure_long_weeks_in_a_row()
-    + @measure_long_weeks_per_quarter()
-  measures.filter_map(measure => Breach.of(measure))
+  over_limit(@measure_days())
+    + over_limit(@measure_weeks())
+    + over_limit([@measure_average()])
+    + over_limit(@measure_long_weeks_in_a_row())
+    + over_limit(@measure_long_weeks_per_quarter())
+    + over_limit([@measure_workdays()])
+    + over_limit(@measure_workdays_per_week())
+    + over_limit(@measure_workdays_in_a_row())
 }
 
 pub fn Calendar.is_valid(self) -> Bool {
   claim result == validity.keeps_agreement(@agreement, @planned)
 
   @breaches().is_empty()
+}
+
+fn over_limit(measures: [Measure]) -> List<Breach> {
+  claim result.is_empty() == are_within_limits(measures)
+
+  measures.filter_map(measure => Breach.of(measure))
 }
 
 spec fn are_within_limits(measures: [Measure]) -> Bool {
@@ -136,4 +154,66 @@ fn Calendar.measure_long_weeks_per_quarter(self) -> List<Measure> {
     found: weeks.count(week => quarter.has(week.first) and @is_long(week)),
     limit: @agreement.max_long_weeks_per_quarter,
   })
+}
+
+fn Calendar.measure_workdays(self) -> Measure {
+  claim (result.found <= result.limit) == validity.keeps_workdays(@agreement, @planned)
+
+  period = @agreement.period
+  Measure {
+    rule: :max_workdays,
+    span: period,
+    found: @workdays(period),
+    limit: @agreement.max_workdays,
+  }
+}
+
+fn Calendar.measure_workdays_per_week(self) -> List<Measure> {
+  claim are_within_limits(result) == validity.keeps_workdays_per_week(@agreement, @planned)
+
+  @agreement.period.weeks().map(week => Measure {
+    rule: :max_workdays_per_week,
+    span: week,
+    found: @workdays(week),
+    limit: @agreement.max_workdays_per_week,
+  })
+}
+
+fn Calendar.measure_workdays_in_a_row(self) -> List<Measure> {
+  claim are_within_limits(result) == validity.keeps_workdays_in_a_row(@agreement, @planned)
+
+  is_workday = @planned.map(minutes => minutes > 0)
+  prove every start in 0..@planned.size {
+    every end in start + 1..=@planned.size {
+      are_all_true(is_workday, start, end) == validity.are_workdays(@planned, start, end)
+    }
+  }
+
+  runs = find_runs(is_workday)
+  measures = runs.map(run => @measure_run_of_workdays(run))
+  prove are_within_limits(measures)
+    == every run in runs { validity.is_short_enough(@agreement, run.start, run.end) }
+  measures
+}
+
+fn Calendar.measure_run_of_workdays(self, run: Run) -> Measure {
+  require run.end <= @planned.size
+  claim (result.found <= result.limit) == validity.is_short_enough(@agreement, run.start, run.end)
+
+  first = @agreement.period.first
+  span = Span { first: first + run.start, last: first + run.end - 1 }
+  prove every day in run.start..run.end {
+    validity.season_limit(@agreement, day) == @agreement.run_limit_on(first + day)
+  }
+
+  prove every day in span.first..=span.last {
+    validity.season_limit(@agreement, day - first) == @agreement.run_limit_on(day)
+  }
+
+  Measure {
+    rule: :max_workdays_in_a_row,
+    span,
+    found: span.size(),
+    limit: @agreement.run_limit(span),
+  }
 }

@@ -67,3 +67,40 @@ test "a long week counts in the quarter that it starts in" {
   expect calendar_of_weeks(".............L.L.L........L").breaches()
     == [breach(:max_long_weeks_per_quarter, days(91, 182), 4, 3)]
 }
+
+// Returns a calendar with a day for each letter, in which w is an hour's work.
+fn calendar_of_days(letters: Str, busy_seasons: List<Span> = []) -> Calendar {
+  Calendar {
+    agreement: Agreement { ..usual_agreement(letters.size), busy_seasons },
+    planned: hours(letters.bytes.map(letter => if letter == 'w' { 1 } else { 0 })),
+  }
+}
+
+test "seven workdays in a row are too many, even across two weeks" {
+  expect calendar_of_days(".wwwwww.wwwwww").is_valid()
+  expect calendar_of_days(".wwwwwww").breaches()
+    == [breach(:max_workdays_in_a_row, days(1, 7), 7, 6)]
+}
+
+test "a busy season allows twelve workdays in a row, if they're all inside it" {
+  twelve = ".wwwwwwwwwwww."
+  expect calendar_of_days(twelve, [days(1, 12)]).is_valid()
+  expect calendar_of_days(twelve, [days(6, 12), days(1, 5)]).is_valid()
+  expect calendar_of_days(twelve, [each(days(2, 12), days(1, 11))]).breaches()
+    == [breach(:max_workdays_in_a_row, days(1, 12), 12, 6)]
+}
+
+test "a busy week still needs a day off" {
+  expect calendar_of_days("wwwwwww.", [days(0, 7)]).breaches()
+    == [breach(:max_workdays_per_week, days(0, 6), 7, 6)]
+  expect calendar_of_days(".wwwwwwwwwwwww", [days(0, 13)]).breaches() == [
+    breach(:max_workdays_per_week, days(7, 13), 7, 6),
+    breach(:max_workdays_in_a_row, days(1, 13), 13, 12),
+  ]
+}
+
+test "the period has a limit on its workdays" {
+  expect calendar_of_days("wwwww.".repeat(56)).is_valid()
+  expect calendar_of_days("wwwww.".repeat(56) + "w").breaches()
+    == [breach(:max_workdays, days(0, 336), 281, 280)]
+}

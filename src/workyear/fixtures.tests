@@ -28,6 +28,11 @@ pub fn usual_agreement(size: Int) -> Agreement {
     long_week: 48 * 60,
     max_long_weeks_in_a_row: 3,
     max_long_weeks_per_quarter: 3,
+    max_workdays: 280,
+    max_workdays_per_week: 6,
+    max_workdays_in_a_row: 6,
+    max_busy_workdays_in_a_row: 12,
+    busy_seasons: [],
   }
 }
 

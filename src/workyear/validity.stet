@@ -11,6 +11,9 @@ pub spec fn keeps_agreement(agreement: Agreement, planned: [DayMinutes]) -> Bool
     and keeps_average(agreement, planned)
     and keeps_long_weeks_in_a_row(agreement, planned)
     and keeps_long_weeks_per_quarter(agreement, planned)
+    and keeps_workdays(agreement, planned)
+    and keeps_workdays_per_week(agreement, planned)
+    and keeps_workdays_in_a_row(agreement, planned)
 }
 
 pub spec fn keeps_max_day(agreement: Agreement, planned: [DayMinutes]) -> Bool {
@@ -39,6 +42,42 @@ pub spec fn keeps_long_weeks_per_quarter(agreement: Agreement, planned: [DayMinu
   every quarter in agreement.period.quarters() {
     long_weeks_starting_in(agreement, planned, quarter) <= agreement.max_long_weeks_per_quarter
   }
+}
+
+pub spec fn keeps_workdays(agreement: Agreement, planned: [DayMinutes]) -> Bool {
+  planned.count(minutes => minutes > 0) <= agreement.max_workdays
+}
+
+pub spec fn keeps_workdays_per_week(agreement: Agreement, planned: [DayMinutes]) -> Bool {
+  every week in 0..week_count(planned) {
+    days_of_week(planned, week).count(minutes => minutes > 0) <= agreement.max_workdays_per_week
+  }
+}
+
+// No day is part of more workdays in a row than its season allows.
+pub spec fn keeps_workdays_in_a_row(agreement: Agreement, planned: [DayMinutes]) -> Bool {
+  every start in 0..planned.size {
+    every end in start + 1..=planned.size {
+      if are_workdays(planned, start, end) { is_short_enough(agreement, start, end) }
+    }
+  }
+}
+
+pub spec fn is_short_enough(agreement: Agreement, start: Int, end: Int) -> Bool {
+  every day in start..end { end - start <= season_limit(agreement, day) }
+}
+
+pub spec fn season_limit(agreement: Agreement, day: Int) -> Int {
+  number = agreement.period.first + day
+  if any season in agreement.busy_seasons { season.first <= number <= season.last } {
+    agreement.max_busy_workdays_in_a_row
+  } else {
+    agreement.max_workdays_in_a_row
+  }
+}
+
+pub spec fn are_workdays(planned: [DayMinutes], start: Int, end: Int) -> Bool {
+  every day in start..end { planned.get(day) is some(minutes) and minutes > 0 }
 }
 
 pub spec fn long_weeks_starting_in(agreement: Agreement, planned: [DayMinutes], span: Span) -> Int {
