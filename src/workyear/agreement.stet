@@ -1,6 +1,7 @@
 // The limits that the plant and its workers agreed on. All times are in minutes.
 pub module
 
+import time { Date }
 import ./span { Span }
 import ./timesheet { DayMinutes }
 
@@ -50,4 +51,17 @@ pub fn Agreement.run_limit(self, days: Span) -> Size {
 internal fn Agreement.run_limit_on(self, day: Int) -> Size {
   is_busy = @busy_seasons.any(season => season.has(day))
   if is_busy { @max_busy_workdays_in_a_row } else { @max_workdays_in_a_row }
+}
+
+// Returns the days of the period on which someone was employed, or none if there weren't any. Both
+// dates are days of employment, and a missing one is beyond that end of the period.
+pub fn Agreement.days_employed(self, joined: Date?, left: Date?) -> Span? {
+  claim every day: Int {
+    (result is some(days) and days.has(day))
+      == (@period.has(day)
+        and (if joined is some(start) { start.day_number() <= day })
+        and (if left is some(end) { day <= end.day_number() }))
+  }
+
+  @period.overlap(try Span.between(joined else @period.first_date(), left else @period.last_date()))
 }

@@ -1,0 +1,85 @@
+// Finds overtime in three passes: by day, by week and over the period. Each pass is given only the
+// regular time that the one before it left, so it can't count a minute again.
+pub module
+
+import ./calendar { Calendar }
+import ./span { Span }
+import ./timesheet { Timesheet }
+
+// What one pass found for a day, a week or the period. `minutes` is the time worked in the span
+// that no earlier pass took, and whatever is over `limit` is overtime.
+pub data Tally { span: Span, minutes: Size, limit: Size }
+
+pub fn Tally.regular(self) -> Size { min(@minutes, @limit) }
+
+pub fn Tally.overtime(self) -> Size { max(@minutes - @limit, 0) }
+
+// One employee's result. Its spans cover only the days that they were employed.
+pub data Statement { days: List<Tally>, weeks: List<Tally>, period: Tally }
+
+pub fn Statement.worked(self) -> Int { @days.sum(day => day.minutes) }
+
+pub fn Statement.regular(self) -> Int { @period.regular() }
+
+pub fn Statement.daily_overtime(self) -> Int { @days.sum(day => day.overtime()) }
+
+pub fn Statement.weekly_overtime(self) -> Int { @weeks.sum(week => week.overtime()) }
+
+pub fn Statement.period_overtime(self) -> Int { @period.overtime() }
+
+pub fn Statement.overtime(self) -> Int {
+  @daily_overtime() + @weekly_overtime() + @period_overtime()
+}
+
+// Finds the overtime in one employee's timesheet, whose span has to be the days of the period on
+// which they were employed (see `Agreement.days_employed`). If the calendar isn't valid, its long
+// days and weeks count for nothing, and the standard hours apply throughout.
+pub fn settle(calendar: Calendar, sheet: Timesheet) -> Statement {
+  require calendar.agreement.period.covers(sheet.span)
+
+  is_valid = calendar.is_valid()
+  days = tally_days(calendar, is_valid, sheet)
+  weeks = tally_weeks(calendar, is_valid, sheet.span, days)
+  period = Tally {
+    span: sheet.span,
+    minutes: weeks.sum(week => week.regular()),
+    limit: calendar.agreement.standard_minutes(sheet.span),
+  }
+
+  Statement { days, weeks, period }
+}
+
+fn tally_days(calendar: Calendar, is_valid: Bool, sheet: Timesheet) -> List<Tally> {
+  planned = calendar.plan_for(sheet.span)
+  worked = sheet.minutes()
+  List.filled_by(worked.size, index => Tally {
+    span: Span.of_day(sheet.span.first + index),
+    minutes: worked[index],
+    limit: limit_for(calendar.agreement.standard_day, planned[index], is_valid),
+  })
+}
+
+// Weeks are the calendar's, so someone's first and last may have fewer than seven of their days.
+fn tally_weeks(calendar: Calendar, is_valid: Bool, employed: Span, days: [Tally]) -> List<Tally> {
+  agreement = calendar.agreement
+  var weeks = List<Tally>(), done = 0
+  while done < days.size {
+    first = employed.first + done
+    week = agreement.period.week_of(first)
+    span = Span { first, last: min(week.last, employed.last) }
+    weeks.push(Tally {
+      span,
+      minutes: days[done..done + span.size()].sum(day => day.regular()),
+      limit: limit_for(agreement.standard_minutes(week), calendar.planned_minutes(span), is_valid),
+    })
+
+    done += span.size()
+  }
+
+  weeks
+}
+
+// A valid plan can raise a limit above the standard, but a short day or week doesn't lower it.
+fn limit_for(standard: Size, planned: Size, is_valid: Bool) -> Size {
+  if is_valid { max(standard, planned) } else { standard }
+}
