@@ -3,8 +3,10 @@
 pub module
 
 import ./calendar { Calendar }
+import ./guarantees
 import ./span { Span }
 import ./timesheet { Timesheet }
+import ./validity
 
 // What one pass found for a day, a week or the period. `minutes` is the time worked in the span
 // that no earlier pass took, and whatever is over `limit` is overtime.
@@ -36,6 +38,11 @@ pub fn Statement.overtime(self) -> Int {
 // days and weeks count for nothing, and the standard hours apply throughout.
 pub fn settle(calendar: Calendar, sheet: Timesheet) -> Statement {
   require calendar.agreement.period.covers(sheet.span)
+  spec is_kept = validity.keeps_agreement(calendar.agreement, calendar.planned)
+  claim guarantees.is_daily_pass(calendar, is_kept, sheet, result.days)
+  claim guarantees.is_weekly_pass(calendar, is_kept, sheet.span, result.days, result.weeks)
+  claim result.weeks.sum(week => week.minutes) == result.days.sum(day => day.regular())
+  claim guarantees.is_period_pass(calendar.agreement, sheet.span, result.weeks, result.period)
 
   is_valid = calendar.is_valid()
   days = tally_days(calendar, is_valid, sheet)
@@ -50,6 +57,8 @@ pub fn settle(calendar: Calendar, sheet: Timesheet) -> Statement {
 }
 
 fn tally_days(calendar: Calendar, is_valid: Bool, sheet: Timesheet) -> List<Tally> {
+  claim guarantees.is_daily_pass(calendar, is_valid, sheet, result)
+
   planned = calendar.plan_for(sheet.span)
   worked = sheet.minutes()
   List.filled_by(worked.size, index => Tally {
@@ -61,9 +70,24 @@ fn tally_days(calendar: Calendar, is_valid: Bool, sheet: Timesheet) -> List<Tall
 
 // Weeks are the calendar's, so someone's first and last may have fewer than seven of their days.
 fn tally_weeks(calendar: Calendar, is_valid: Bool, employed: Span, days: [Tally]) -> List<Tally> {
+  require calendar.agreement.period.covers(employed), days.size == employed.size()
+  claim guarantees.is_weekly_pass(calendar, is_valid, employed, days, result)
+  claim result.sum(week => week.minutes) == days.sum(day => day.regular())
+
   agreement = calendar.agreement
   var weeks = List<Tally>(), done = 0
   while done < days.size {
+    invariant 0 <= done <= days.size
+    invariant done == 0
+      or done == days.size
+      or (employed.first + done - agreement.period.first) % 7 == 0
+    invariant guarantees.are_consecutive(weeks, employed.first, employed.first + done)
+    invariant every tally in weeks {
+      guarantees.is_week_tally(calendar, is_valid, employed, days, tally)
+    }
+
+    invariant weeks.sum(tally => tally.minutes) == days[..done].sum(day => day.regular())
+
     first = employed.first + done
     week = agreement.period.week_of(first)
     span = Span { first, last: min(week.last, employed.last) }
