@@ -1,10 +1,119 @@
-// What each overtime pass has to find, and the rules that follow for every statement. Nothing here
+// What each overtime pass has to find, and the rules that follow from that. `settle` claims
+// `is_statement` of its result, so each rule below holds for all that it returns. Nothing here
 // runs. The definitions are kept apart from overtime.stet so that one slip can't change both.
 import ./agreement { Agreement }
 import ./calendar { Calendar }
-import ./overtime { Tally, settle }
+import ./overtime { Statement, Tally }
 import ./span { Span }
-import ./timesheet { Timesheet }
+import ./timesheet { DayMinutes, Timesheet }
+import ./validity { days_of_week, keeps_agreement, week_count }
+
+pub proof fn every_minute_is_counted_once(
+  calendar: Calendar,
+  sheet: Timesheet,
+  statement: Statement,
+) {
+  require is_statement(calendar, sheet, statement)
+  claim statement.worked() == sheet.entries.sum(entry => entry else 0)
+  claim statement.worked()
+    == statement.regular()
+      + statement.daily_overtime()
+      + statement.weekly_overtime()
+      + statement.period_overtime()
+  claim statement.overtime() == statement.worked() - statement.regular()
+
+  prove statement.days.map(day => Int(day.minutes)) == sheet.entries.map(entry => Int(entry else 0))
+
+  minutes_are_regular_or_overtime(statement.days)
+  minutes_are_regular_or_overtime(statement.weeks)
+}
+
+pub proof fn valid_long_hours_are_not_overtime(
+  calendar: Calendar,
+  sheet: Timesheet,
+  statement: Statement,
+) {
+  require is_statement(calendar, sheet, statement),
+    keeps_agreement(calendar.agreement, calendar.planned)
+  claim every day in statement.days {
+    day.overtime() <= max(day.minutes - planned_on(calendar, day.span.first), 0)
+  }
+
+  claim every week in statement.weeks {
+    week.overtime() <= max(week.minutes - planned_for(calendar, week.span), 0)
+  }
+}
+
+// Regular time averages at most a standard week over the days employed, and there's only period
+// overtime if one more regular minute would be too many.
+pub proof fn average_is_over_the_days_employed(
+  calendar: Calendar,
+  sheet: Timesheet,
+  statement: Statement,
+) {
+  require is_statement(calendar, sheet, statement)
+
+  spec allowed = calendar.agreement.standard_week * sheet.entries.size
+  claim 7 * statement.regular() <= allowed
+  claim if statement.period_overtime() > 0 { 7 * (statement.regular() + 1) > allowed }
+}
+
+pub proof fn no_calendar_hides_overtime(
+  calendar: Calendar,
+  sheet: Timesheet,
+  statement: Statement,
+) {
+  require is_statement(calendar, sheet, statement)
+
+  spec agreement = calendar.agreement
+  claim every day in statement.days {
+    day.regular() <= max(agreement.standard_day, agreement.max_day)
+  }
+
+  claim every week in statement.weeks {
+    week.regular() <= max(agreement.standard_week, agreement.max_week)
+  }
+
+  prove every week in statement.weeks {
+    week.limit <= max(agreement.standard_week, agreement.max_week)
+  } by {
+    week_limit_is_allowed(calendar, sheet.span, statement.days, week)
+  }
+}
+
+pub proof fn keeping_to_a_valid_calendar_is_never_overtime(
+  calendar: Calendar,
+  sheet: Timesheet,
+  statement: Statement,
+) {
+  require is_statement(calendar, sheet, statement),
+    keeps_agreement(calendar.agreement, calendar.planned)
+  require sheet.span == calendar.agreement.period
+  require every index, entry in sheet.entries { (entry else 0) <= calendar.planned[index] }
+  claim statement.overtime() == 0
+
+  spec period = calendar.agreement.period
+  prove every day in statement.days { day.overtime() == 0 }
+  prove every week in statement.weeks { week.overtime() == 0 } by {
+    regular_time_is_within(
+      part(statement.days, period, week.span),
+      part(calendar.planned, period, week.span),
+    )
+  }
+
+  regular_time_is_within(statement.days, calendar.planned)
+  minutes_are_regular_or_overtime(statement.weeks)
+  prove statement.period_overtime() == 0
+}
+
+pub spec fn is_statement(calendar: Calendar, sheet: Timesheet, statement: Statement) -> Bool {
+  is_valid = keeps_agreement(calendar.agreement, calendar.planned)
+  calendar.agreement.period.covers(sheet.span)
+    and is_daily_pass(calendar, is_valid, sheet, statement.days)
+    and is_weekly_pass(calendar, is_valid, sheet.span, statement.days, statement.weeks)
+    and statement.weeks.sum(week => week.minutes) == statement.days.sum(day => day.regular())
+    and is_period_pass(calendar.agreement, sheet.span, statement.weeks, statement.period)
+}
 
 // Each day of employment has a tally of all that was worked on it. Its limit is the standard day,
 // or a valid calendar's plan if that's longer.
@@ -54,7 +163,7 @@ pub spec fn is_week_tally(
   first = period.first + (week.span.first - period.first) / 7 * 7
   last = min(first + 6, period.last)
   standard = calendar.agreement.standard_week * (last - first + 1) / 7
-  planned = part(calendar.planned, period, week.span).sum()
+  planned = planned_for(calendar, week.span)
 
   week.span.first == max(first, employed.first)
     and week.span.last == min(last, employed.last)
@@ -89,9 +198,46 @@ spec fn planned_on(calendar: Calendar, day: Int) -> Int {
   calendar.planned.get(day - calendar.agreement.period.first) else 0
 }
 
+spec fn planned_for(calendar: Calendar, span: Span) -> Int {
+  part(calendar.planned, calendar.agreement.period, span).sum()
+}
+
 // Given an item for each day of `whole`, returns those for the days of `span`.
 spec fn part<T: Exact>(items: [T], whole: Span, span: Span) -> [T] {
   start = span.first - whole.first
   end = span.last + 1 - whole.first
   if 0 <= start <= end <= items.size { items[start..end] } else { [] }
+}
+
+proof fn minutes_are_regular_or_overtime(tallies: [Tally]) {
+  claim tallies.sum(tally => tally.minutes)
+    == tallies.sum(tally => tally.regular()) + tallies.sum(tally => tally.overtime())
+}
+
+proof fn regular_time_is_within(days: [Tally], planned: [DayMinutes]) {
+  require days.size == planned.size, every index, day in days { day.minutes <= planned[index] }
+  claim days.sum(day => day.regular()) <= planned.sum()
+
+  if not days.is_empty() {
+    regular_time_is_within(days[..days.size - 1], planned[..days.size - 1])
+  }
+}
+
+proof fn week_limit_is_allowed(calendar: Calendar, employed: Span, days: [Tally], week: Tally) {
+  spec agreement = calendar.agreement
+
+  require agreement.period.covers(employed)
+  require is_week_tally(
+    calendar,
+    keeps_agreement(agreement, calendar.planned),
+    employed,
+    days,
+    week,
+  )
+
+  claim week.limit <= max(agreement.standard_week, agreement.max_week)
+
+  spec number = (week.span.first - agreement.period.first) / 7
+  prove 0 <= number < week_count(calendar.planned)
+  prove planned_for(calendar, week.span) <= days_of_week(calendar.planned, number).sum()
 }

@@ -6,7 +6,6 @@ import ./calendar { Calendar }
 import ./guarantees
 import ./span { Span }
 import ./timesheet { Timesheet }
-import ./validity
 
 // What one pass found for a day, a week or the period. `minutes` is the time worked in the span
 // that no earlier pass took, and whatever is over `limit` is overtime.
@@ -38,11 +37,7 @@ pub fn Statement.overtime(self) -> Int {
 // days and weeks count for nothing, and the standard hours apply throughout.
 pub fn settle(calendar: Calendar, sheet: Timesheet) -> Statement {
   require calendar.agreement.period.covers(sheet.span)
-  spec is_kept = validity.keeps_agreement(calendar.agreement, calendar.planned)
-  claim guarantees.is_daily_pass(calendar, is_kept, sheet, result.days)
-  claim guarantees.is_weekly_pass(calendar, is_kept, sheet.span, result.days, result.weeks)
-  claim result.weeks.sum(week => week.minutes) == result.days.sum(day => day.regular())
-  claim guarantees.is_period_pass(calendar.agreement, sheet.span, result.weeks, result.period)
+  claim guarantees.is_statement(calendar, sheet, result)
 
   is_valid = calendar.is_valid()
   days = tally_days(calendar, is_valid, sheet)
