@@ -1,0 +1,36 @@
+date,hours
+2027-04-05,10:00
+2027-04-06,10:00
+2027-04-07,10:00
+2027-04-08,10:00
+2027-04-09,10:00
+2027-04-10,0:00
+2027-04-11,0:00
+2027-04-12,10:00
+2027-04-13,10:00
+2027-04-14,10:00
+2027-04-15,10:00
+2027-04-16,10:00
+2027-04-17,0:00
+2027-04-18,0:00
+2027-04-19,8:00
+2027-04-20,8:00
+2027-04-21,8:00
+2027-04-22,8:00
+2027-04-23,8:00
+2027-04-24,0:00
+2027-04-25,0:00
+2027-04-26,7:30
+2027-04-27,7:30
+2027-04-28,7:30
+2027-04-29,0:00
+2027-04-30,7:30
+2027-05-01,0:00
+2027-05-02,0:00
+2027-05-03,0:00
+2027-05-04,0:00
+2027-05-05,0:00
+2027-05-06,7:30
+2027-05-07,7:30
+2027-05-08,7:30
+2027-05-09,0:00

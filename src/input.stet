@@ -1,0 +1,104 @@
+// Reads the office's files into the library's types.
+import csv
+import json { Json }
+import time { Date }
+import ./hours { Hours }
+import ./workyear/agreement { Agreement, Period }
+import ./workyear/calendar { Calendar }
+import ./workyear/span { Span }
+import ./workyear/timesheet { Timesheet }
+
+// Says what's wrong with a file, and where in it.
+pub data Invalid { message: Text }
+
+type DayHours = Hours where it.minutes <= 24 * 60, "can't be more than 24:00"
+type WeekHours = Hours where it.minutes <= 7 * 24 * 60, "can't be more than 168:00"
+
+data DateRange { first: Date, last: Date } where first <= last, "can't end before it starts"
+
+// No limit has a default, so that a calendar is never checked against one that nobody agreed to.
+data AgreementFile {
+  period: DateRange,
+  standard_day: DayHours,
+  standard_week: WeekHours,
+  max_day: DayHours,
+  max_week: WeekHours,
+  long_week: WeekHours,
+  max_long_weeks_in_a_row: Size,
+  max_long_weeks_per_quarter: Size,
+  max_workdays: Size,
+  max_workdays_per_week: Size,
+  max_workdays_in_a_row: Size,
+  max_busy_workdays_in_a_row: Size,
+  busy_seasons: List<DateRange>,
+}
+
+AgreementFile is Json
+
+data CalendarRow { date: Date, hours: DayHours }
+
+CalendarRow is csv.Csv
+
+pub fn read_agreement(text: Str) -> Agreement {
+  file = json.decode_strict<AgreementFile>(text.trim_prefix("\u{feff}")) catch e {
+    fail Invalid { message: "{e}" }
+  }
+
+  Agreement {
+    period: Period.of(file.period.span())
+      else fail Invalid { message: "the period is longer than a year" },
+    standard_day: file.standard_day.minutes,
+    standard_week: file.standard_week.minutes,
+    max_day: file.max_day.minutes,
+    max_week: file.max_week.minutes,
+    long_week: file.long_week.minutes,
+    max_long_weeks_in_a_row: file.max_long_weeks_in_a_row,
+    max_long_weeks_per_quarter: file.max_long_weeks_per_quarter,
+    max_workdays: file.max_workdays,
+    max_workdays_per_week: file.max_workdays_per_week,
+    max_workdays_in_a_row: file.max_workdays_in_a_row,
+    max_busy_workdays_in_a_row: file.max_busy_workdays_in_a_row,
+    busy_seasons: file.busy_seasons.map(season => season.span()),
+  }
+}
+
+pub fn read_calendar(text: Str, take agreement: Agreement) -> Calendar {
+  var plan = Timesheet(agreement.period)
+  for_each_row<CalendarRow>(text, row => {
+    plan.record(row.date, row.hours.minutes) catch e {
+      fail Invalid {
+        message: match e {
+          :outside_span => "{row.date} is outside the period ({plan.span})"
+          :already_recorded => "{row.date} is listed twice"
+        },
+      }
+    }
+  })
+
+  Calendar(agreement, plan) catch e {
+    fail Invalid { message: "{e.date} is missing (list a day off as 0:00)" }
+  }
+}
+
+fn DateRange.span(self) -> Span {
+  Span.between(@first, @last) else panic("a range's dates are in order")
+}
+
+// Passes each row of a CSV file to `handle`, and adds the line's number to its failure.
+fn for_each_row<Row: csv.Csv + Owned>(text: Str, handle: fn(Row) fails Invalid) {
+  var reader = csv.named_reader(text, ',') catch e { fail Invalid { message: "{e}" } }
+
+  // Without this, an empty file would pass for one with no rows.
+  for name in csv.column_names<Row>() {
+    if not reader.names.has(name) {
+      fail Invalid { message: "the header has no column named {name}" }
+    }
+  }
+
+  while (reader.next() catch e { fail Invalid { message: "{e}" } }) {
+    row = reader.decode<Row>() catch e { fail Invalid { message: "{e}" } }
+    handle(row) catch e {
+      fail Invalid { message: "{e.message}, on line {reader.line}" }
+    }
+  }
+}

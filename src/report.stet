@@ -1,0 +1,37 @@
+// Words the library's results for the office.
+import ./hours { format_minutes }
+import ./workyear/calendar { Breach, Calendar }
+
+pub fn describe_valid(calendar: Calendar) -> Text {
+  period = calendar.agreement.period
+  workdays = calendar.workdays(period).with_noun("workday", "workdays")
+  planned = format_minutes(calendar.planned_minutes(period))
+  allowed = format_minutes(calendar.agreement.standard_minutes(period))
+  "{period}: valid, with {workdays} and {planned} planned of {allowed} allowed\n"
+}
+
+// Returns a line for each breach.
+pub fn describe_breaches(breaches: [Breach]) -> Text {
+  breaches.map(breach => "{breach.span}: {describe(breach)}\n").join("")
+}
+
+fn describe(breach: Breach) -> Text {
+  match breach.rule {
+    :max_day => too_much_time(breach, "in a day")
+    :max_week => too_much_time(breach, "in a week")
+    :average_week => too_much_time(breach, "in the period")
+    :max_long_weeks_in_a_row => too_many(breach, "long week", "in a row")
+    :max_long_weeks_per_quarter => too_many(breach, "long week", "in a quarter")
+    :max_workdays => too_many(breach, "workday", "in the period")
+    :max_workdays_per_week => too_many(breach, "workday", "in a week")
+    :max_workdays_in_a_row => too_many(breach, "workday", "in a row")
+  }
+}
+
+fn too_much_time(breach: Breach, scope: Str) -> Text {
+  "{format_minutes(breach.found)} planned {scope}, over the limit of {format_minutes(breach.limit)}"
+}
+
+fn too_many(breach: Breach, noun: Str, scope: Str) -> Text {
+  "{breach.found.with_noun(noun, "{noun}s")} {scope}, over the limit of {breach.limit}"
+}
