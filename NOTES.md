@@ -40,3 +40,6 @@ labor specialist should confirm these choices before anyone is paid by them.
 - Joining and leaving dates are both days of employment.
 - Working less than planned on one day never cancels another day's daily overtime, nor one week
   another's weekly overtime. Nobody owes time back.
+- Someone on the staff list who wasn't employed during the period gets no row.
+- Employee ids are compared exactly as written. One that a spreadsheet would run as a formula is
+  printed with a ' before it.

@@ -39,6 +39,19 @@ data CalendarRow { date: Date, hours: DayHours }
 
 CalendarRow is csv.Csv
 
+type EmployeeId = Text where not it.is_blank(), "can't be blank"
+
+data StaffRow { employee: EmployeeId, joined: Date?, left: Date? }
+
+StaffRow is csv.Csv
+
+data HoursRow { employee: EmployeeId, date: Date, hours: DayHours }
+
+HoursRow is csv.Csv
+
+// Each employee's timesheet, or none for someone who wasn't employed during the period.
+pub data Staff { sheets: Map<Text, Timesheet?> }
+
 pub fn read_agreement(text: Str) -> Agreement {
   file = json.decode_strict<AgreementFile>(text.trim_prefix("\u{feff}")) catch e {
     fail Invalid { message: "{e}" }
@@ -78,6 +91,40 @@ pub fn read_calendar(text: Str, take agreement: Agreement) -> Calendar {
   Calendar(agreement, plan) catch e {
     fail Invalid { message: "{e.date} is missing (list a day off as 0:00)" }
   }
+}
+
+// Returns the staff, with no hours recorded yet.
+pub fn read_staff(text: Str, agreement: Agreement) -> Staff {
+  var sheets = Map<Text, Timesheet?>()
+  for_each_row<StaffRow>(text, row => {
+    if sheets.has(row.employee) { fail Invalid { message: "{row.employee} is listed twice" } }
+    if row.joined is some(joined) and row.left is some(left) and left < joined {
+      fail Invalid { message: "{row.employee} left before joining" }
+    }
+
+    employed = agreement.days_employed(row.joined, row.left)
+    sheets[row.employee] = employed.map(span => Timesheet(span))
+  })
+
+  Staff { sheets }
+}
+
+// Work that fits no timesheet is refused and not skipped, since it would go unpaid.
+pub fn Staff.read_hours(edit self, text: Str) {
+  for_each_row<HoursRow>(text, row => {
+    HoursRow { employee, date, hours } = row
+    edit entry = @sheets.get(employee)
+      else fail Invalid { message: "{employee} isn't on the staff list" }
+    edit sheet = entry else fail Invalid { message: "{employee} wasn't employed during the period" }
+    sheet.record(date, hours.minutes) catch e {
+      fail Invalid {
+        message: match e {
+          :outside_span => "{date} is outside {employee}'s days in the period ({sheet.span})"
+          :already_recorded => "{employee} has two rows for {date}"
+        },
+      }
+    }
+  })
 }
 
 fn DateRange.span(self) -> Span {

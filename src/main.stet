@@ -5,14 +5,22 @@ import system
 import ./input
 import ./report
 import ./workyear/calendar { Calendar }
+import ./workyear/overtime
 
-// Checks a factory's averaged work calendar.
+// Checks a factory's averaged work calendar, and finds the overtime that's worked under it.
 data Options { command: Command }
 
 type Command =
   | check(agreement: cli.File, calendar: cli.File)  // list the calendar's breaches of the agreement
+  | overtime(Overtime)                              // print each employee's overtime as CSV
+
+data Overtime { agreement: cli.File, calendar: cli.File, staff: cli.File, hours: cli.File }
 
 Options is cli.Cli { command as "COMMAND" }
+
+Overtime is cli.Cli {
+  agreement as "AGREEMENT", calendar as "CALENDAR", staff as "STAFF", hours as "HOURS"
+}
 
 table Outcome      | exit_code: u8 {
   valid_calendar   | 0
@@ -55,9 +63,30 @@ fn check_calendar(calendar: Calendar) -> Outcome {
   }
 }
 
+fn report_overtime(options: Overtime) -> Outcome {
+  calendar = load_calendar(options.agreement, options.calendar)
+  var staff = load(options.staff, text => input.read_staff(text, calendar.agreement))
+  load(options.hours, text => staff.read_hours(text))
+
+  var output = report.OvertimeTable()
+  for employee, entry in staff.sheets {
+    if entry is some(sheet) { output.add(employee, overtime.settle(calendar, sheet)) }
+  }
+
+  print(output.finish())
+
+  breaches = calendar.breaches()
+  if breaches.is_empty() { return :valid_calendar }
+
+  Log.line("workyear: the calendar isn't valid, so overtime starts at the standard day and week")
+  io.print_error(report.describe_breaches(breaches).trim_end())
+  :invalid_calendar
+}
+
 fn run(command: Command) -> Outcome {
   match command {
     :check(agreement, calendar) => check_calendar(load_calendar(agreement, calendar))
+    :overtime(options) => report_overtime(options)
   }
 }
 

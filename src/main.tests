@@ -3,11 +3,23 @@ import server/scenarios { CommandResult, read_file, run_command, start_command, 
 
 const example_agreement: Str = embed "../example/agreement.json"
 const example_calendar: Str = embed "../example/calendar.csv"
+const example_staff: Str = embed "../example/staff.csv"
+const example_hours: Str = embed "../example/hours.csv"
 const check_command = "check agreement.json calendar.csv"
+const overtime_command = "overtime agreement.json calendar.csv staff.csv hours.csv"
 
 fn with_example(scene: fn()) {
-  files = [("agreement.json", example_agreement), ("calendar.csv", example_calendar)]
-  scenarios.run(main, autostart: false, files: files.map(x => (x.0, x.1.bytes)), scene)
+  scenarios.run(
+    main,
+    autostart: false,
+    files: [
+      ("agreement.json", example_agreement.bytes),
+      ("calendar.csv", example_calendar.bytes),
+      ("staff.csv", example_staff.bytes),
+      ("hours.csv", example_hours.bytes),
+    ],
+    scene,
+  )
 }
 
 fn change_file(name: Str, before: Str, after: Str) {
@@ -109,5 +121,100 @@ test "a reader that goes away ends the tool with 141" with scenarios {
     process = start_command(check_command)
     process.close_output()
     expect process.wait_for_exit(1m) == 141
+  })
+}
+
+test "the example's overtime" with scenarios {
+  with_example(() => {
+    expect run_command(overtime_command) == CommandResult {
+      stdout: """
+        employee,first,last,worked,regular,daily,weekly,period,overtime
+        Aoki,2027-04-05,2027-05-09,207:00,200:00,2:00,4:00,1:00,7:00
+        Baba,2027-04-05,2027-04-18,100:00,80:00,0:00,0:00,20:00,20:00
+        Chiba,2027-04-19,2027-05-09,92:30,92:30,0:00,0:00,0:00,0:00
+
+        """,
+    }
+  })
+}
+
+test "overtime under an invalid calendar comes with a warning" with scenarios {
+  with_example(() => {
+    change_file("calendar.csv", "04-05,10:00", "04-05,10:01")
+    expect run_command(overtime_command) == CommandResult {
+      exit_code: 1,
+      stdout: """
+        employee,first,last,worked,regular,daily,weekly,period,overtime
+        Aoki,2027-04-05,2027-05-09,207:00,181:00,22:00,4:00,0:00,26:00
+        Baba,2027-04-05,2027-04-18,100:00,80:00,20:00,0:00,0:00,20:00
+        Chiba,2027-04-19,2027-05-09,92:30,92:30,0:00,0:00,0:00,0:00
+
+        """,
+      stderr: """
+        workyear: the calendar isn't valid, so overtime starts at the standard day and week
+        2027-04-05: 10:01 planned in a day, over the limit of 10:00
+
+        """,
+    }
+  })
+}
+
+test "everyone who was employed in the period has a row, in the staff list's order" with scenarios {
+  with_example(() => {
+    write_file(
+      "staff.csv",
+      "employee,joined,left,line\n\"黒部, 花子\",,,A\nDoi,,2027-04-04,B\n=1+1,2027-05-09,,B\n",
+    )
+    write_file("hours.csv", "employee,date,hours\n=1+1,2027-05-09,24:00\n")
+    expect run_command(overtime_command) == CommandResult {
+      stdout: """
+        employee,first,last,worked,regular,daily,weekly,period,overtime
+        "黒部, 花子",2027-04-05,2027-05-09,0:00,0:00,0:00,0:00,0:00,0:00
+        "'=1+1","2027-05-09","2027-05-09","24:00","5:42","16:00","0:00","2:18","18:18"
+
+        """,
+    }
+  })
+}
+
+test "a mistake in the staff list is refused" with scenarios {
+  (before, after, message) = each(
+    ("Baba", "Aoki", "Aoki is listed twice, on line 3"),
+    ("2024-10-01", "2027-04-19", "Baba left before joining, on line 3"),
+    ("Baba", " ", "employee: can't be blank, on line 3"),
+    (",left", ",leaving", "the header has no column named left"),
+  )
+  with_example(() => {
+    change_file("staff.csv", before, after)
+    expect run_command(overtime_command) == refusal("staff.csv: {message}")
+  })
+}
+
+test "hours that fit no timesheet are refused" with scenarios {
+  (row, message) = each(
+    ("Endo,2027-04-05,8", "Endo isn't on the staff list"),
+    ("Doi,2027-04-05,8", "Doi wasn't employed during the period"),
+    (
+      "Baba,2027-04-19,8",
+      "2027-04-19 is outside Baba's days in the period (2027-04-05 to 2027-04-18)",
+    ),
+    (
+      "Aoki,2027-05-10,8",
+      "2027-05-10 is outside Aoki's days in the period (2027-04-05 to 2027-05-09)",
+    ),
+    ("Aoki,2027-04-05,1", "Aoki has two rows for 2027-04-05"),
+  )
+  with_example(() => {
+    write_file("staff.csv", "{example_staff}Doi,2027-05-10,\n")
+    write_file("hours.csv", "{example_hours}{row}\n")
+    expect run_command(overtime_command) == refusal("hours.csv: {message}, on line 48")
+  })
+}
+
+test "an empty file isn't taken to mean that nobody worked" with scenarios {
+  with_example(() => {
+    write_file("hours.csv", "")
+    expect run_command(overtime_command)
+      == refusal("hours.csv: the header has no column named employee")
   })
 }

@@ -1,6 +1,8 @@
 // Words the library's results for the office.
+import csv
 import ./hours { format_minutes }
 import ./workyear/calendar { Breach, Calendar }
+import ./workyear/overtime { Statement }
 
 pub fn describe_valid(calendar: Calendar) -> Text {
   period = calendar.agreement.period
@@ -35,3 +37,31 @@ fn too_much_time(breach: Breach, scope: Str) -> Text {
 fn too_many(breach: Breach, noun: Str, scope: Str) -> Text {
   "{breach.found.with_noun(noun, "{noun}s")} {scope}, over the limit of {breach.limit}"
 }
+
+// A CSV table of employees' overtime.
+pub type OvertimeTable { writer: csv.Writer }
+
+pub fn OvertimeTable.new() -> OvertimeTable {
+  var writer = csv.Writer.for_people(',', line_ending: :lf)
+  writer.write_row([
+    "employee", "first", "last", "worked", "regular", "daily", "weekly", "period", "overtime",
+  ])
+  OvertimeTable { writer }
+}
+
+pub fn OvertimeTable.add(edit self, employee: Str, statement: Statement) {
+  employed = statement.period.span
+  @writer.write_row([
+    employee,
+    "{employed.first_date()}",
+    "{employed.last_date()}",
+    format_minutes(statement.worked()),
+    format_minutes(statement.regular()),
+    format_minutes(statement.daily_overtime()),
+    format_minutes(statement.weekly_overtime()),
+    format_minutes(statement.period_overtime()),
+    format_minutes(statement.overtime()),
+  ])
+}
+
+pub fn OvertimeTable.finish(edit self) -> Text { @writer.take_text() }
