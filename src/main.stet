@@ -14,7 +14,13 @@ type Command =
   | check(agreement: cli.File, calendar: cli.File)  // list the calendar's breaches of the agreement
   | overtime(Overtime)                              // print each employee's overtime as CSV
 
-data Overtime { agreement: cli.File, calendar: cli.File, staff: cli.File, hours: cli.File }
+data Overtime {
+  agreement: cli.File,
+  calendar: cli.File,
+  staff: cli.File,
+  hours: cli.File,
+  detail: Bool,  // list each day, week and period with overtime, in place of the totals
+}
 
 Options is cli.Cli { command as "COMMAND" }
 
@@ -68,12 +74,15 @@ fn report_overtime(options: Overtime) -> Outcome {
   var staff = load(options.staff, text => input.read_staff(text, calendar.agreement))
   load(options.hours, text => staff.read_hours(text))
 
-  var output = report.OvertimeTable()
+  layout: report.Layout = if options.detail { :detail } else { :totals }
+  var output = "{layout.header}\n"
   for employee, entry in staff.sheets {
-    if entry is some(sheet) { output.add(employee, overtime.settle(calendar, sheet)) }
+    if entry is some(sheet) {
+      output.add(layout.rows(employee, overtime.settle(calendar, sheet)))
+    }
   }
 
-  print(output.finish())
+  print(output)
 
   breaches = calendar.breaches()
   if breaches.is_empty() { return :valid_calendar }

@@ -138,6 +138,22 @@ test "the example's overtime" with scenarios {
   })
 }
 
+test "the detail shows where each minute of overtime was found" with scenarios {
+  with_example(() => {
+    expect run_command("{overtime_command} --detail") == CommandResult {
+      stdout: """
+        employee,first,last,pass,counted,limit,overtime
+        Aoki,2027-04-06,2027-04-06,daily,11:00,10:00,1:00
+        Aoki,2027-04-26,2027-04-26,daily,9:00,8:00,1:00
+        Aoki,2027-04-05,2027-04-11,weekly,54:00,50:00,4:00
+        Aoki,2027-04-05,2027-05-09,period,201:00,200:00,1:00
+        Baba,2027-04-05,2027-04-18,period,100:00,80:00,20:00
+
+        """,
+    }
+  })
+}
+
 test "overtime under an invalid calendar comes with a warning" with scenarios {
   with_example(() => {
     change_file("calendar.csv", "04-05,10:00", "04-05,10:01")

@@ -2,7 +2,7 @@
 import csv
 import ./hours { format_minutes }
 import ./workyear/calendar { Breach, Calendar }
-import ./workyear/overtime { Statement }
+import ./workyear/overtime { Statement, Tally }
 
 pub fn describe_valid(calendar: Calendar) -> Text {
   period = calendar.agreement.period
@@ -38,20 +38,30 @@ fn too_many(breach: Breach, noun: Str, scope: Str) -> Text {
   "{breach.found.with_noun(noun, "{noun}s")} {scope}, over the limit of {breach.limit}"
 }
 
-// A CSV table of employees' overtime.
-pub type OvertimeTable { writer: csv.Writer }
-
-pub fn OvertimeTable.new() -> OvertimeTable {
-  var writer = csv.Writer.for_people(',', line_ending: :lf)
-  writer.write_row([
-    "employee", "first", "last", "worked", "regular", "daily", "weekly", "period", "overtime",
-  ])
-  OvertimeTable { writer }
+// Totals have a row for each employee. Detail has one for each day, week or period with overtime.
+pub table Layout | header: Str {
+  totals         | "employee,first,last,worked,regular,daily,weekly,period,overtime"
+  detail         | "employee,first,last,pass,counted,limit,overtime"
 }
 
-pub fn OvertimeTable.add(edit self, employee: Str, statement: Statement) {
+// Returns one employee's rows of CSV.
+pub fn Layout.rows(self, employee: Str, statement: Statement) -> Text {
+  var writer = csv.Writer.for_people(',', line_ending: :lf)
+  match self {
+    :totals => write_totals(edit writer, employee, statement)
+    :detail => {
+      write_detail(edit writer, employee, "daily", statement.days)
+      write_detail(edit writer, employee, "weekly", statement.weeks)
+      write_detail(edit writer, employee, "period", [statement.period])
+    }
+  }
+
+  writer.take_text()
+}
+
+fn write_totals(edit writer: csv.Writer, employee: Str, statement: Statement) {
   employed = statement.period.span
-  @writer.write_row([
+  writer.write_row([
     employee,
     "{employed.first_date()}",
     "{employed.last_date()}",
@@ -64,4 +74,17 @@ pub fn OvertimeTable.add(edit self, employee: Str, statement: Statement) {
   ])
 }
 
-pub fn OvertimeTable.finish(edit self) -> Text { @writer.take_text() }
+fn write_detail(edit writer: csv.Writer, employee: Str, pass: Str, tallies: [Tally]) {
+  for tally in tallies {
+    if tally.overtime() == 0 { continue }
+    writer.write_row([
+      employee,
+      "{tally.span.first_date()}",
+      "{tally.span.last_date()}",
+      pass,
+      format_minutes(tally.minutes),
+      format_minutes(tally.limit),
+      format_minutes(tally.overtime()),
+    ])
+  }
+}
