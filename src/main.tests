@@ -1,5 +1,7 @@
 // These tests run the real main on a simulated machine, which starts with the files in example/.
-import server/scenarios { CommandResult, read_file, run_command, start_command, write_file }
+import server/scenarios {
+  CommandResult, read_file, read_file_bytes, run_command, start_command, write_file,
+}
 
 const example_agreement: Str = embed "../example/agreement.json"
 const example_calendar: Str = embed "../example/calendar.csv"
@@ -232,5 +234,25 @@ test "an empty file isn't taken to mean that nobody worked" with scenarios {
     write_file("hours.csv", "")
     expect run_command(overtime_command)
       == refusal("hours.csv: the header has no column named employee")
+  })
+}
+
+// Changes one byte of one of the example's files, or cuts the file short there.
+test "a damaged file is read or refused, and never crashes the command" (
+  file: u8,
+  position: u16,
+  new_byte: u8?,
+) with scenarios {
+  name = ["agreement.json", "calendar.csv", "staff.csv", "hours.csv"][file % 4]
+  with_example(() => {
+    var contents = read_file_bytes(name) else panic("the example has that file")
+    index = Int(position) % contents.size
+    if new_byte is some(byte) { contents[index] = byte } else { contents.truncate(index) }
+    write_file(name, contents)
+
+    outcome = run_command(overtime_command)
+    expect outcome.exit_code <= 2
+    expect outcome.stdout.is_empty() == (outcome.exit_code == 2)
+    expect outcome.stderr.is_empty() == (outcome.exit_code == 0)
   })
 }
