@@ -35,6 +35,10 @@ pub data UnplannedDay { date: Date }
 // day isn't taken as a day off, since that could make an invalid calendar pass.
 pub fn Calendar.new(take agreement: Agreement, plan: Timesheet) -> Calendar {
   require plan.span == agreement.period
+  claim succeeds == every entry in plan.entries { entry is not none }
+  claim if succeeds {
+    every index, minutes in result.planned { plan.entries[index] == minutes }
+  }
 
   if plan.first_unrecorded() is some(date) { fail UnplannedDay { date } }
   Calendar { agreement, planned: plan.minutes() }

@@ -11,9 +11,17 @@ import ./timesheet { Timesheet }
 // that no earlier pass took, and whatever is over `limit` is overtime.
 pub data Tally { span: Span, minutes: Size, limit: Size }
 
-pub fn Tally.regular(self) -> Size { min(@minutes, @limit) }
+pub fn Tally.regular(self) -> Size {
+  claim result + @overtime() == @minutes
 
-pub fn Tally.overtime(self) -> Size { max(@minutes - @limit, 0) }
+  min(@minutes, @limit)
+}
+
+pub fn Tally.overtime(self) -> Size {
+  claim if @minutes <= @limit { result == 0 } else { @limit + result == @minutes }
+
+  max(@minutes - @limit, 0)
+}
 
 // One employee's result. Its spans cover only the days that they were employed.
 pub data Statement { days: List<Tally>, weeks: List<Tally>, period: Tally }
