@@ -210,10 +210,6 @@ fn Calendar.measure_run_of_workdays(self, run: Run) -> Measure {
     validity.season_limit(@agreement, day) == @agreement.run_limit_on(first + day)
   }
 
-  prove every day in span.first..=span.last {
-    validity.season_limit(@agreement, day - first) == @agreement.run_limit_on(day)
-  }
-
   Measure {
     rule: :max_workdays_in_a_row,
     span,

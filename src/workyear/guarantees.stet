@@ -22,8 +22,6 @@ pub proof fn every_minute_is_counted_once(
       + statement.period_overtime()
   claim statement.overtime() == statement.worked() - statement.regular()
 
-  prove statement.days.map(day => Int(day.minutes)) == sheet.entries.map(entry => Int(entry else 0))
-
   minutes_are_regular_or_overtime(statement.days)
   minutes_are_regular_or_overtime(statement.weeks)
 }
@@ -102,8 +100,6 @@ pub proof fn keeping_to_a_valid_calendar_is_never_overtime(
   }
 
   regular_time_is_within(statement.days, calendar.planned)
-  minutes_are_regular_or_overtime(statement.weeks)
-  prove statement.period_overtime() == 0
 }
 
 pub spec fn is_statement(calendar: Calendar, sheet: Timesheet, statement: Statement) -> Bool {

@@ -24,7 +24,11 @@ internal fn find_runs(flags: [Bool]) -> List<Run> {
   for index, flag in flags {
     invariant 0 <= start <= index and (start == 0 or not flags[start - 1])
     invariant every earlier in start..index { flags[earlier] }
+
+    // Every run found so far is whole.
     invariant every run in runs { is_whole_run(flags, run) }
+
+    // No true flag before `start` has been missed.
     invariant every earlier in 0..start {
       if flags[earlier] {
         any run in runs { run.start <= earlier < run.end }
