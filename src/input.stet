@@ -53,6 +53,10 @@ HoursRow is csv.Csv
 pub data Staff { sheets: Map<Text, Timesheet?> }
 
 pub fn read_agreement(text: Str) -> Agreement {
+  claim if succeeds {
+    any json.decode_strict<AgreementFile>(_, _, _) returned file { is_as_written(result, file) }
+  }
+
   file = json.decode_strict<AgreementFile>(text.trim_prefix("\u{feff}")) catch e {
     fail Invalid { message: "{e}" }
   }
@@ -75,7 +79,33 @@ pub fn read_agreement(text: Str) -> Agreement {
   }
 }
 
+// Each of the agreement's limits and dates is the one that the file gives under that name.
+spec fn is_as_written(agreement: Agreement, file: AgreementFile) -> Bool {
+  has_dates(agreement.period, file.period)
+    and agreement.standard_day == file.standard_day.minutes
+    and agreement.standard_week == file.standard_week.minutes
+    and agreement.max_day == file.max_day.minutes
+    and agreement.max_week == file.max_week.minutes
+    and agreement.long_week == file.long_week.minutes
+    and agreement.max_long_weeks_in_a_row == file.max_long_weeks_in_a_row
+    and agreement.max_long_weeks_per_quarter == file.max_long_weeks_per_quarter
+    and agreement.max_workdays == file.max_workdays
+    and agreement.max_workdays_per_week == file.max_workdays_per_week
+    and agreement.max_workdays_in_a_row == file.max_workdays_in_a_row
+    and agreement.max_busy_workdays_in_a_row == file.max_busy_workdays_in_a_row
+    and agreement.busy_seasons.size == file.busy_seasons.size
+    and every index, season in agreement.busy_seasons {
+      has_dates(season, file.busy_seasons[index])
+    }
+}
+
+spec fn has_dates(span: Span, range: DateRange) -> Bool {
+  span.first == range.first.day_number() and span.last == range.last.day_number()
+}
+
 pub fn read_calendar(text: Str, take agreement: Agreement) -> Calendar {
+  claim if succeeds { result.agreement == old agreement }
+
   var plan = Timesheet(agreement.period)
   for_each_row<CalendarRow>(text, row => {
     plan.record(row.date, row.hours.minutes) catch e {

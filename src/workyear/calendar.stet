@@ -36,6 +36,7 @@ pub data UnplannedDay { date: Date }
 pub fn Calendar.new(take agreement: Agreement, plan: Timesheet) -> Calendar {
   require plan.span == agreement.period
   claim succeeds == every entry in plan.entries { entry is not none }
+  claim if succeeds { result.agreement == old agreement }
   claim if succeeds {
     every index, minutes in result.planned { plan.entries[index] == minutes }
   }
