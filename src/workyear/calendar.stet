@@ -152,13 +152,36 @@ fn Calendar.measure_long_weeks_in_a_row(self) -> List<Measure> {
 fn Calendar.measure_long_weeks_per_quarter(self) -> List<Measure> {
   claim are_within_limits(result) == validity.keeps_long_weeks_per_quarter(@agreement, @planned)
 
-  weeks = @agreement.period.weeks()
-  @agreement.period.quarters().map(quarter => Measure {
+  quarters = @agreement.period.quarters()
+  measures = quarters.map(quarter => Measure {
     rule: :max_long_weeks_per_quarter,
     span: quarter,
-    found: weeks.count(week => quarter.has(week.first) and @is_long(week)),
+    found: @long_weeks_starting_in(quarter),
     limit: @agreement.max_long_weeks_per_quarter,
   })
+
+  prove every number in 0..quarters.size {
+    measures[number].found == validity.long_weeks_starting_in(@agreement, @planned, number)
+  }
+
+  measures
+}
+
+fn Calendar.long_weeks_starting_in(self, quarter: Span) -> Int {
+  claim every number: Int {
+    if @agreement.period.has_quarter(number, quarter) {
+      result == validity.long_weeks_starting_in(@agreement, @planned, number)
+    }
+  }
+
+  weeks = @agreement.period.weeks()
+  prove weeks.size == validity.week_count(@planned)
+  prove every week in 0..weeks.size {
+    weeks[week].first == @agreement.period.first + 7 * week
+      and @is_long(weeks[week]) == validity.is_long(@agreement, @planned, week)
+  }
+
+  weeks.count(week => quarter.has(week.first) and @is_long(week))
 }
 
 fn Calendar.measure_workdays(self) -> Measure {

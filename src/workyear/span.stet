@@ -2,6 +2,7 @@
 pub module
 
 import time { Date, DayNumber }
+import ./months { compare_with_date, months_never_go_back, quarter_of, whole_months }
 
 // The days from `first` to `last`, including both. They're day numbers, so that rules can count and
 // index by them.
@@ -52,8 +53,25 @@ pub fn Span.weeks(self) -> List<Span> {
 
 // Divides the span into blocks of three months, counted from its first day. The last may be short.
 pub fn Span.quarters(self) -> List<Span> {
+  claim result.size == quarter_of(@first, @last) + 1
+  claim every number, quarter in result { @has_quarter(number, quarter) }
+
   var quarters = List<Span>(), first = @first
+  prove every day in @first..=@last {
+    0 <= whole_months(@first, day) <= whole_months(@first, @last)
+  } by {
+    months_never_go_back(@first, @first, day)
+    months_never_go_back(@first, day, @last)
+  }
+
   loop {
+    invariant @has(first)
+    invariant every day in @first..=@last {
+      (day < first) == (whole_months(@first, day) < 3 * quarters.size)
+    }
+
+    invariant every number, quarter in quarters { @has_quarter(number, quarter) }
+
     last = @end_of_months(3 * (quarters.size + 1))
     quarters.push(Span { first, last })
     if last == @last { return quarters }
@@ -61,14 +79,33 @@ pub fn Span.quarters(self) -> List<Span> {
   }
 }
 
-pub fn Span.is_at_most_a_year(self) -> Bool { @end_of_months(12) == @last }
+// `quarter` has exactly those days of the span that are in the quarter with this number.
+pub spec fn Span.has_quarter(self, number: Int, quarter: Span) -> Bool {
+  @covers(quarter) and every day in @first..=@last {
+    (quarter.first <= day <= quarter.last) == (quarter_of(@first, day) == number)
+  }
+}
+
+pub fn Span.is_at_most_a_year(self) -> Bool {
+  claim result == (whole_months(@first, @last) < 12)
+
+  @end_of_months(12) == @last
+}
 
 // Returns the last day of the span's first `months` months, or its own last day if that's earlier.
 fn Span.end_of_months(self, months: Int) -> DayNumber {
+  require months > 0
+  claim result <= @last
+  claim every day in @first..=@last { (day <= result) == (whole_months(@first, day) < months) }
+
   start = @first_date()
   later = start.plus_months(months) else return @last
 
   // Three months from January 31 end on April 30, since April has no 31st to stop before.
   end = if later.day < start.day { later.day_number() } else { later.day_number() - 1 }
+  prove every day in @first..=@last { (day <= end) == (whole_months(@first, day) < months) } by {
+    compare_with_date(day, later)
+  }
+
   min(end, @last)
 }

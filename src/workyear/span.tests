@@ -30,6 +30,18 @@ test "a quarter ends with its month if that has no day to stop before" {
   ]
 }
 
+test "a quarter starts on February 29 only in a leap year" {
+  expect dates("2027-11-29", "2028-03-05").quarters()
+    == [dates("2027-11-29", "2028-02-28"), dates("2028-02-29", "2028-03-05")]
+  expect dates("2026-11-29", "2027-03-05").quarters()
+    == [dates("2026-11-29", "2027-02-28"), dates("2027-03-01", "2027-03-05")]
+}
+
+test "quarters run to the last date that there is" {
+  expect dates("9999-08-15", "9999-12-31").quarters()
+    == [dates("9999-08-15", "9999-11-14"), dates("9999-11-15", "9999-12-31")]
+}
+
 test "a year ends the day before its anniversary" {
   expect dates("2027-04-01", "2028-03-31").is_at_most_a_year()
   expect not dates("2027-04-01", "2028-04-01").is_at_most_a_year()

@@ -2,7 +2,7 @@
 // are kept apart from the checks in calendar.stet so that one slip can't change both. Days and
 // weeks are numbered from 0, at the start of the period.
 import ./agreement { Agreement }
-import ./span { Span }
+import ./months { quarter_of }
 import ./timesheet { DayMinutes }
 
 pub spec fn keeps_agreement(agreement: Agreement, planned: [DayMinutes]) -> Bool {
@@ -39,7 +39,7 @@ pub spec fn keeps_long_weeks_in_a_row(agreement: Agreement, planned: [DayMinutes
 }
 
 pub spec fn keeps_long_weeks_per_quarter(agreement: Agreement, planned: [DayMinutes]) -> Bool {
-  every quarter in agreement.period.quarters() {
+  every quarter in 0..=quarter_of(agreement.period.first, agreement.period.last) {
     long_weeks_starting_in(agreement, planned, quarter) <= agreement.max_long_weeks_per_quarter
   }
 }
@@ -80,10 +80,14 @@ pub spec fn are_workdays(planned: [DayMinutes], start: Int, end: Int) -> Bool {
   every day in start..end { planned.get(day) is some(minutes) and minutes > 0 }
 }
 
-pub spec fn long_weeks_starting_in(agreement: Agreement, planned: [DayMinutes], span: Span) -> Int {
+pub spec fn long_weeks_starting_in(
+  agreement: Agreement,
+  planned: [DayMinutes],
+  quarter: Int,
+) -> Int {
+  first = agreement.period.first
   range_list(0, week_count(planned)).count(
-    week => span.first <= agreement.period.first + 7 * week <= span.last
-      and is_long(agreement, planned, week)
+    week => quarter_of(first, first + 7 * week) == quarter and is_long(agreement, planned, week)
   )
 }
 
