@@ -3,6 +3,8 @@ pub module
 
 import time { Date }
 import ./agreement { Agreement }
+import ./listing
+import ./months { quarter_of }
 import ./runs { Run, are_all_true, find_runs }
 import ./span { Span }
 import ./timesheet { DayMinutes, Timesheet }
@@ -62,15 +64,30 @@ pub fn Calendar.workdays(self, days: Span) -> Int { @plan_for(days).count(minute
 // Returns every breach of the agreement, in the order of the rules and then by date.
 pub fn Calendar.breaches(self) -> List<Breach> {
   claim result.is_empty() == validity.keeps_agreement(@agreement, @planned)
+  claim every breach: Breach { result.has(breach) == listing.is_true(self, breach) }
+  claim listing.is_in_order(result)
 
-  over_limit(@measure_days())
-    + over_limit(@measure_weeks())
-    + over_limit([@measure_average()])
-    + over_limit(@measure_long_weeks_in_a_row())
-    + over_limit(@measure_long_weeks_per_quarter())
-    + over_limit([@measure_workdays()])
-    + over_limit(@measure_workdays_per_week())
-    + over_limit(@measure_workdays_in_a_row())
+  var breaches = List<Breach>()
+  for done, rule in Rule.all {
+    invariant breaches.is_empty() == every earlier: Rule {
+      if Int(earlier) < done { validity.keeps(@agreement, @planned, earlier) }
+    }
+
+    invariant every breach: Breach {
+      breaches.has(breach) == (Int(breach.rule) < done and listing.is_true(self, breach))
+    }
+
+    invariant listing.is_in_order(breaches)
+
+    found = over_limit(@measure(rule))
+    prove Int(rule) == done
+    prove every breach in found { breach.rule == rule }
+    prove every breach in breaches { Int(breach.rule) < done }
+    breaches += found
+  }
+
+  proof validity.every_rule_counts(@agreement, @planned)
+  breaches
 }
 
 pub fn Calendar.is_valid(self) -> Bool {
@@ -81,6 +98,8 @@ pub fn Calendar.is_valid(self) -> Bool {
 
 fn over_limit(measures: [Measure]) -> List<Breach> {
   claim result.is_empty() == are_within_limits(measures)
+  claim every breach: Breach { result.has(breach) == measures.has(breach) }
+  claim if listing.is_in_order(measures) { listing.is_in_order(result) }
 
   measures.filter_map(measure => Breach.of(measure))
 }
@@ -89,8 +108,25 @@ spec fn are_within_limits(measures: [Measure]) -> Bool {
   every measure in measures { measure.found <= measure.limit }
 }
 
+fn Calendar.measure(self, rule: Rule) -> List<Measure> {
+  claim are_within_limits(result) == validity.keeps(@agreement, @planned, rule)
+  claim listing.are_all_measures(self, rule, result)
+
+  match rule {
+    :max_day => @measure_days()
+    :max_week => @measure_weeks()
+    :average_week => [@measure_average()]
+    :max_long_weeks_in_a_row => @measure_long_weeks_in_a_row()
+    :max_long_weeks_per_quarter => @measure_long_weeks_per_quarter()
+    :max_workdays => [@measure_workdays()]
+    :max_workdays_per_week => @measure_workdays_per_week()
+    :max_workdays_in_a_row => @measure_workdays_in_a_row()
+  }
+}
+
 fn Calendar.measure_days(self) -> List<Measure> {
   claim are_within_limits(result) == validity.keeps_max_day(@agreement, @planned)
+  claim listing.are_all_measures(self, :max_day, result)
 
   List.filled_by(@planned.size, index => Measure {
     rule: :max_day,
@@ -102,17 +138,27 @@ fn Calendar.measure_days(self) -> List<Measure> {
 
 fn Calendar.measure_weeks(self) -> List<Measure> {
   claim are_within_limits(result) == validity.keeps_max_week(@agreement, @planned)
+  claim listing.are_all_measures(self, :max_week, result)
 
-  @agreement.period.weeks().map(week => Measure {
+  measures = @agreement.period.weeks().map(week => Measure {
     rule: :max_week,
     span: week,
     found: @planned_minutes(week),
     limit: @agreement.max_week,
   })
+
+  prove every measure: Measure {
+    if measure.rule == :max_week and listing.is_true(self, measure) {
+      measures.get((measure.span.first - @agreement.period.first) / 7) == measure
+    }
+  }
+
+  measures
 }
 
 fn Calendar.measure_average(self) -> Measure {
   claim (result.found <= result.limit) == validity.keeps_average(@agreement, @planned)
+  claim listing.are_all_measures(self, :average_week, [result])
 
   period = @agreement.period
   Measure {
@@ -127,6 +173,7 @@ fn Calendar.is_long(self, week: Span) -> Bool { @planned_minutes(week) > @agreem
 
 fn Calendar.measure_long_weeks_in_a_row(self) -> List<Measure> {
   claim are_within_limits(result) == validity.keeps_long_weeks_in_a_row(@agreement, @planned)
+  claim listing.are_all_measures(self, :max_long_weeks_in_a_row, result)
 
   weeks = @agreement.period.weeks()
   is_long = weeks.map(week => @is_long(week))
@@ -151,6 +198,7 @@ fn Calendar.measure_long_weeks_in_a_row(self) -> List<Measure> {
 
 fn Calendar.measure_long_weeks_per_quarter(self) -> List<Measure> {
   claim are_within_limits(result) == validity.keeps_long_weeks_per_quarter(@agreement, @planned)
+  claim listing.are_all_measures(self, :max_long_weeks_per_quarter, result)
 
   quarters = @agreement.period.quarters()
   measures = quarters.map(quarter => Measure {
@@ -162,6 +210,14 @@ fn Calendar.measure_long_weeks_per_quarter(self) -> List<Measure> {
 
   prove every number in 0..quarters.size {
     measures[number].found == validity.long_weeks_starting_in(@agreement, @planned, number)
+  }
+
+  prove every measure: Measure {
+    if measure.rule == :max_long_weeks_per_quarter and listing.is_true(self, measure) {
+      measures.get(quarter_of(@agreement.period.first, measure.span.first)) == measure
+    }
+  } by {
+    listing.is_one_of_the_quarters(@agreement.period, quarters, measure.span)
   }
 
   measures
@@ -186,6 +242,7 @@ fn Calendar.long_weeks_starting_in(self, quarter: Span) -> Int {
 
 fn Calendar.measure_workdays(self) -> Measure {
   claim (result.found <= result.limit) == validity.keeps_workdays(@agreement, @planned)
+  claim listing.are_all_measures(self, :max_workdays, [result])
 
   period = @agreement.period
   Measure {
@@ -198,17 +255,27 @@ fn Calendar.measure_workdays(self) -> Measure {
 
 fn Calendar.measure_workdays_per_week(self) -> List<Measure> {
   claim are_within_limits(result) == validity.keeps_workdays_per_week(@agreement, @planned)
+  claim listing.are_all_measures(self, :max_workdays_per_week, result)
 
-  @agreement.period.weeks().map(week => Measure {
+  measures = @agreement.period.weeks().map(week => Measure {
     rule: :max_workdays_per_week,
     span: week,
     found: @workdays(week),
     limit: @agreement.max_workdays_per_week,
   })
+
+  prove every measure: Measure {
+    if measure.rule == :max_workdays_per_week and listing.is_true(self, measure) {
+      measures.get((measure.span.first - @agreement.period.first) / 7) == measure
+    }
+  }
+
+  measures
 }
 
 fn Calendar.measure_workdays_in_a_row(self) -> List<Measure> {
   claim are_within_limits(result) == validity.keeps_workdays_in_a_row(@agreement, @planned)
+  claim listing.are_all_measures(self, :max_workdays_in_a_row, result)
 
   is_workday = @planned.map(minutes => minutes > 0)
   prove every start in 0..@planned.size {
@@ -227,6 +294,10 @@ fn Calendar.measure_workdays_in_a_row(self) -> List<Measure> {
 fn Calendar.measure_run_of_workdays(self, run: Run) -> Measure {
   require run.end <= @planned.size
   claim (result.found <= result.limit) == validity.is_short_enough(@agreement, run.start, run.end)
+  claim result.rule == :max_workdays_in_a_row and result.found == run.end - run.start
+  claim result.span.first == @agreement.period.first + run.start
+    and result.span.size() == result.found
+  claim listing.is_strictest_limit(@agreement, run.start, run.end, result.limit)
 
   first = @agreement.period.first
   span = Span { first: first + run.start, last: first + run.end - 1 }

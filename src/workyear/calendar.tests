@@ -104,3 +104,38 @@ test "the period has a limit on its workdays" {
   expect calendar_of_days("wwwww.".repeat(56) + "w").breaches()
     == [breach(:max_workdays, days(0, 336), 281, 280)]
 }
+
+test "every breach of a rule is listed, by date" {
+  // The 13th week is the last of the first quarter, and the 15th is cut short.
+  calendar = Calendar {
+    agreement: Agreement {
+      ..usual_agreement(102),
+      max_week: 30 * 60,
+      long_week: 20 * 60,
+      max_long_weeks_in_a_row: 1,
+      max_long_weeks_per_quarter: 1,
+      max_workdays_per_week: 3,
+      max_workdays_in_a_row: 2,
+      max_busy_workdays_in_a_row: 3,
+      busy_seasons: [days(98, 101), days(7, 9)],
+    },
+    planned: hours([11, 9, 9, 9, 0, 0, 0, 8, 8, 8, 0, 0, 0, 0])
+      + days_off(70)
+      + hours([0, 9, 9, 0, 9, 0, 0, 0, 10, 0, 12, 0, 0, 0, 8, 8, 8, 8]),
+  }
+
+  expect calendar.breaches() == [
+    breach(:max_day, days(0, 0), 11 * 60, 10 * 60),
+    breach(:max_day, days(94, 94), 12 * 60, 10 * 60),
+    breach(:max_week, days(0, 6), 38 * 60, 30 * 60),
+    breach(:max_week, days(98, 101), 32 * 60, 30 * 60),
+    breach(:max_long_weeks_in_a_row, days(0, 13), 2, 1),
+    breach(:max_long_weeks_in_a_row, days(84, 101), 3, 1),
+    breach(:max_long_weeks_per_quarter, days(0, 90), 3, 1),
+    breach(:max_long_weeks_per_quarter, days(91, 101), 2, 1),
+    breach(:max_workdays_per_week, days(0, 6), 4, 3),
+    breach(:max_workdays_per_week, days(98, 101), 4, 3),
+    breach(:max_workdays_in_a_row, days(0, 3), 4, 2),
+    breach(:max_workdays_in_a_row, days(98, 101), 4, 3),
+  ]
+}

@@ -6,6 +6,11 @@ internal data Run { start: Size, end: Size } where start < end
 // Returns each unbroken run of true flags, in order.
 internal fn find_runs(flags: [Bool]) -> List<Run> {
   claim every run in result { is_whole_run(flags, run) }
+  claim every run: Run {
+    if is_whole_run(flags, run) { result.has(run) }
+  }
+
+  claim are_in_order(result)
   claim every start in 0..flags.size {
     every end in start + 1..=flags.size {
       if are_all_true(flags, start, end) {
@@ -27,6 +32,7 @@ internal fn find_runs(flags: [Bool]) -> List<Run> {
 
     // Every run found so far is whole.
     invariant every run in runs { is_whole_run(flags, run) }
+    invariant are_in_order(runs) and every run in runs { run.end < start }
 
     // No true flag before `start` has been missed.
     invariant every earlier in 0..start {
@@ -50,6 +56,12 @@ internal spec fn is_whole_run(flags: [Bool], run: Run) -> Bool {
     and are_all_true(flags, run.start, run.end)
     and (run.start == 0 or not flags[run.start - 1])
     and (run.end == flags.size or not flags[run.end])
+}
+
+internal spec fn are_in_order(runs: [Run]) -> Bool {
+  every later in 0..runs.size {
+    every earlier in 0..later { runs[earlier].end < runs[later].start }
+  }
 }
 
 internal spec fn are_all_true(flags: [Bool], start: Int, end: Int) -> Bool {

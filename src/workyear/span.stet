@@ -48,6 +48,11 @@ pub fn Span.week_of(self, day: DayNumber) -> Span {
 }
 
 pub fn Span.weeks(self) -> List<Span> {
+  claim result.size == (@size() + 6) / 7
+  claim every number, week in result {
+    week.first == @first + 7 * number and week.last == min(week.first + 6, @last)
+  }
+
   List.filled_by(@size().ceil_div(7), index => @week_of(@first + 7 * index))
 }
 
@@ -55,6 +60,9 @@ pub fn Span.weeks(self) -> List<Span> {
 pub fn Span.quarters(self) -> List<Span> {
   claim result.size == quarter_of(@first, @last) + 1
   claim every number, quarter in result { @has_quarter(number, quarter) }
+  claim every later in 0..result.size {
+    every earlier in 0..later { result[earlier].last < result[later].first }
+  }
 
   var quarters = List<Span>(), first = @first
   prove every day in @first..=@last {
@@ -70,7 +78,13 @@ pub fn Span.quarters(self) -> List<Span> {
       (day < first) == (whole_months(@first, day) < 3 * quarters.size)
     }
 
-    invariant every number, quarter in quarters { @has_quarter(number, quarter) }
+    invariant every number, quarter in quarters {
+      @has_quarter(number, quarter) and quarter.last < first
+    }
+
+    invariant every later in 0..quarters.size {
+      every earlier in 0..later { quarters[earlier].last < quarters[later].first }
+    }
 
     last = @end_of_months(3 * (quarters.size + 1))
     quarters.push(Span { first, last })

@@ -2,6 +2,7 @@
 // are kept apart from the checks in calendar.stet so that one slip can't change both. Days and
 // weeks are numbered from 0, at the start of the period.
 import ./agreement { Agreement }
+import ./calendar { Rule }
 import ./months { quarter_of }
 import ./timesheet { DayMinutes }
 
@@ -14,6 +15,34 @@ pub spec fn keeps_agreement(agreement: Agreement, planned: [DayMinutes]) -> Bool
     and keeps_workdays(agreement, planned)
     and keeps_workdays_per_week(agreement, planned)
     and keeps_workdays_in_a_row(agreement, planned)
+}
+
+pub spec fn keeps(agreement: Agreement, planned: [DayMinutes], rule: Rule) -> Bool {
+  match rule {
+    :max_day => keeps_max_day(agreement, planned)
+    :max_week => keeps_max_week(agreement, planned)
+    :average_week => keeps_average(agreement, planned)
+    :max_long_weeks_in_a_row => keeps_long_weeks_in_a_row(agreement, planned)
+    :max_long_weeks_per_quarter => keeps_long_weeks_per_quarter(agreement, planned)
+    :max_workdays => keeps_workdays(agreement, planned)
+    :max_workdays_per_week => keeps_workdays_per_week(agreement, planned)
+    :max_workdays_in_a_row => keeps_workdays_in_a_row(agreement, planned)
+  }
+}
+
+// Each limit of the agreement has a rule, under which its breaches are listed.
+pub proof fn every_rule_counts(agreement: Agreement, planned: [DayMinutes]) {
+  claim keeps_agreement(agreement, planned) == every rule: Rule { keeps(agreement, planned, rule) }
+
+  prove keeps_agreement(agreement, planned)
+    == (keeps(agreement, planned, :max_day)
+      and keeps(agreement, planned, :max_week)
+      and keeps(agreement, planned, :average_week)
+      and keeps(agreement, planned, :max_long_weeks_in_a_row)
+      and keeps(agreement, planned, :max_long_weeks_per_quarter)
+      and keeps(agreement, planned, :max_workdays)
+      and keeps(agreement, planned, :max_workdays_per_week)
+      and keeps(agreement, planned, :max_workdays_in_a_row))
 }
 
 pub spec fn keeps_max_day(agreement: Agreement, planned: [DayMinutes]) -> Bool {
