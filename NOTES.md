@@ -7,7 +7,7 @@ labor specialist should confirm these choices before anyone is paid by them.
 
 1. **What does a calendar that breaks the agreement still allow?** Here, nothing. One breach anywhere
    makes the whole calendar invalid, so every day and week is measured against the standard hours.
-   All three passes still run. This never gives anyone less overtime than a valid calendar would.
+   All three passes still run, and nobody gets less overtime for it (rule 7).
 2. **What is the limit for a part of a week?** If the period's last week is short, its standard hours
    are prorated (one day of a 40-hour week is 5:42), since the next period has the rest of that week.
    A week in which someone joins or leaves isn't prorated, since the period pass settles that. In
@@ -29,6 +29,8 @@ labor specialist should confirm these choices before anyone is paid by them.
    whatever the calendar says.
 5. A calendar is valid exactly when it keeps every limit of the agreement.
 6. Someone who works the whole period, and never more than a valid calendar plans, has no overtime.
+7. An invalid calendar never gives anyone less overtime in total than a valid one would. It can give
+   less weekly or period overtime, where an earlier pass has already taken that time.
 
 ## Other rules
 - The period is at most a year. One that starts on February 29 may run to February 28.

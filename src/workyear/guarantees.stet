@@ -102,6 +102,56 @@ pub proof fn keeping_to_a_valid_calendar_is_never_overtime(
   regular_time_is_within(statement.days, calendar.planned)
 }
 
+// The plant can't save overtime by breaking the agreement. This is about the total, since time that
+// the daily pass takes under the invalid calendar may be weekly or period overtime under the other.
+pub proof fn an_invalid_calendar_never_gives_less_overtime(
+  invalid: Calendar,
+  other: Calendar,
+  sheet: Timesheet,
+  under_invalid: Statement,
+  under_other: Statement,
+) {
+  require not keeps_agreement(invalid.agreement, invalid.planned)
+  require invalid.agreement.period == other.agreement.period,
+    invalid.agreement.standard_day == other.agreement.standard_day,
+    invalid.agreement.standard_week == other.agreement.standard_week
+  require is_statement(invalid, sheet, under_invalid), is_statement(other, sheet, under_other)
+  claim under_invalid.overtime() >= under_other.overtime()
+
+  spec period = invalid.agreement.period
+  weeks_are_the_calendars(invalid, false, sheet.span, under_invalid.days, under_invalid.weeks)
+  weeks_are_the_calendars(
+    other,
+    keeps_agreement(other.agreement, other.planned),
+    sheet.span,
+    under_other.days,
+    under_other.weeks,
+  )
+  prove under_invalid.weeks.size == under_other.weeks.size
+  prove every index, day in under_invalid.days {
+    day.regular() <= under_other.days[index].regular()
+  }
+
+  prove every index, week in under_invalid.weeks {
+    week.regular() <= under_other.weeks[index].regular()
+  } by {
+    prove week.span == under_other.weeks[index].span
+    regular_time_is_no_more(
+      part(under_invalid.days, sheet.span, week.span),
+      part(under_other.days, sheet.span, week.span),
+    )
+  }
+
+  regular_time_is_no_more(under_invalid.weeks, under_other.weeks)
+  prove under_invalid.regular() <= under_other.regular()
+  prove under_invalid.days.sum(day => day.minutes) == sheet.entries.sum(entry => entry else 0)
+  prove under_other.days.sum(day => day.minutes) == sheet.entries.sum(entry => entry else 0)
+  minutes_are_regular_or_overtime(under_invalid.days)
+  minutes_are_regular_or_overtime(under_invalid.weeks)
+  minutes_are_regular_or_overtime(under_other.days)
+  minutes_are_regular_or_overtime(under_other.weeks)
+}
+
 pub spec fn is_statement(calendar: Calendar, sheet: Timesheet, statement: Statement) -> Bool {
   is_valid = keeps_agreement(calendar.agreement, calendar.planned)
   calendar.agreement.period.covers(sheet.span)
@@ -216,6 +266,63 @@ proof fn regular_time_is_within(days: [Tally], planned: [DayMinutes]) {
 
   if not days.is_empty() {
     regular_time_is_within(days[..days.size - 1], planned[..days.size - 1])
+  }
+}
+
+proof fn regular_time_is_no_more(lower: [Tally], higher: [Tally]) {
+  require lower.size == higher.size
+  require every index, tally in lower { tally.regular() <= higher[index].regular() }
+  claim lower.sum(tally => tally.regular()) <= higher.sum(tally => tally.regular())
+
+  if not lower.is_empty() {
+    regular_time_is_no_more(lower[..lower.size - 1], higher[..lower.size - 1])
+  }
+}
+
+// Which days each weekly tally has depends only on the period and the days employed.
+proof fn weeks_are_the_calendars(
+  calendar: Calendar,
+  is_valid: Bool,
+  employed: Span,
+  days: [Tally],
+  weeks: [Tally],
+) {
+  spec period = calendar.agreement.period
+  spec skipped = (employed.first - period.first) / 7
+
+  require period.covers(employed), is_weekly_pass(calendar, is_valid, employed, days, weeks)
+
+  claim weeks.size == (employed.last - period.first) / 7 + 1 - skipped
+  claim every index, week in weeks {
+    first = period.first + 7 * (skipped + index)
+    week.span.first == max(first, employed.first)
+      and week.span.last == min(first + 6, employed.last)
+  }
+
+  prove every index in 0..weeks.size {
+    (weeks[index].span.first - period.first) / 7 == skipped + index
+  } by {
+    no_week_is_skipped(calendar, is_valid, employed, days, weeks, index)
+  }
+}
+
+proof fn no_week_is_skipped(
+  calendar: Calendar,
+  is_valid: Bool,
+  employed: Span,
+  days: [Tally],
+  weeks: [Tally],
+  index: Int,
+) {
+  spec period = calendar.agreement.period
+
+  require period.covers(employed), is_weekly_pass(calendar, is_valid, employed, days, weeks)
+  require 0 <= index < weeks.size
+
+  claim (weeks[index].span.first - period.first) / 7 == (employed.first - period.first) / 7 + index
+
+  if index > 0 {
+    no_week_is_skipped(calendar, is_valid, employed, days, weeks, index - 1)
   }
 }
 

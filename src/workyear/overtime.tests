@@ -88,6 +88,28 @@ test "an invalid calendar allows no long days or weeks" {
   expect settled(planned, planned).by_pass() == (8 * 60, 60, 0)
 }
 
+test "an invalid calendar can move overtime to an earlier pass, but doesn't lessen it" {
+  worked = hours([10, 10, 10, 9, 9, 0, 0])
+  invalid = busy_then_quiet()[..13] + hours([11])
+  expect settled(busy_then_quiet(), worked).by_pass() == (0, 0, 480)
+  expect settled(invalid, worked).by_pass() == (480, 0, 0)
+}
+
+type DayIndex = Int where 0 <= it < 14
+
+test "planning a day that's too long never saves the plant any overtime" (
+  too_long: DayIndex,
+  joined: DayIndex,
+  worked: [DayMinutes; 14],
+) {
+  var invalid = busy_then_quiet()
+  invalid[too_long] = 601
+  for end in joined + 1..=14 {
+    expect settled(invalid, worked[joined..end], joined).overtime()
+      >= settled(busy_then_quiet(), worked[joined..end], joined).overtime()
+  }
+}
+
 test "employment is cut to the period" {
   agreement = usual_agreement(14)
   expect agreement.days_employed(none, none) == days(0, 13)
