@@ -125,6 +125,14 @@ pub fn read_calendar(text: Str, take agreement: Agreement) -> Calendar {
 
 // Returns the staff, with no hours recorded yet.
 pub fn read_staff(text: Str, agreement: Agreement) -> Staff {
+  claim if succeeds {
+    every employee, entry in result.sheets { is_listed(agreement, employee, entry?.span) }
+  }
+
+  claim if succeeds {
+    every csv.Reader.decode<StaffRow>(_, _) returned row { result.sheets.has(row.employee) }
+  }
+
   var sheets = Map<Text, Timesheet?>()
   for_each_row<StaffRow>(text, row => {
     if sheets.has(row.employee) { fail Invalid { message: "{row.employee} is listed twice" } }
@@ -139,9 +147,26 @@ pub fn read_staff(text: Str, agreement: Agreement) -> Staff {
   Staff { sheets }
 }
 
+// A row that was read from the staff list names this employee, and `employed` is the days that
+// `days_employed` gives for that row's dates.
+pub spec fn is_listed(agreement: Agreement, employee: Str, employed: Span?) -> Bool {
+  any csv.Reader.decode<StaffRow>(_, _) returned row {
+    row.employee == employee
+      and employed == agreement.days_employed(joined: row.joined, left: row.left)
+  }
+}
+
 // Work that fits no timesheet is refused and not skipped, since it would go unpaid.
 pub fn Staff.read_hours(edit self, text: Str) {
+  claim every employee, entry in @sheets {
+    (old @sheets).get(employee) is some(earlier) and entry?.span == earlier?.span
+  }
+
   for_each_row<HoursRow>(text, row => {
+    invariant every employee, entry in @sheets {
+      (old @sheets).get(employee) is some(earlier) and entry?.span == earlier?.span
+    }
+
     HoursRow { employee, date, hours } = row
     edit entry = @sheets.get(employee)
       else fail Invalid { message: "{employee} isn't on the staff list" }

@@ -70,6 +70,13 @@ fn check_calendar(calendar: Calendar) -> Outcome {
 }
 
 fn report_overtime(options: Overtime) -> Outcome {
+  claim before report.Layout.rows(_, employee, statement) {
+    any input.read_agreement(_) returned agreement {
+      input.is_listed(agreement, employee, statement.period.span)
+        and statement.period.limit == agreement.standard_week * statement.period.span.size() / 7
+    }
+  }
+
   calendar = load_calendar(options.agreement, options.calendar)
   var staff = load(options.staff, text => input.read_staff(text, calendar.agreement))
   load(options.hours, text => staff.read_hours(text))
