@@ -2,6 +2,9 @@
 import server/scenarios {
   CommandResult, read_file, read_file_bytes, run_command, start_command, write_file,
 }
+import ./workyear/clerk { file_each_minute }
+import ./workyear/fixtures { date }
+import ./workyear/timesheet { DayMinutes }
 
 const example_agreement: Str = embed "../example/agreement.json"
 const example_calendar: Str = embed "../example/calendar.csv"
@@ -255,4 +258,94 @@ test "a damaged file is read or refused, and never crashes the command" (
     expect outcome.stdout.is_empty() == (outcome.exit_code == 2)
     expect outcome.stderr.is_empty() == (outcome.exit_code == 0)
   })
+}
+
+// Days are numbered from the start of a period of 17, which has a leap day and a short last week.
+type Day = Int where -2 <= it <= 18
+
+data Person { joined: Day?, left: Day?, worked: [DayMinutes; 17] }
+  where not (joined is some(first) and left is some(last) and last < first)
+
+type People = List<Person> where it.size <= 4
+type StandardDay = Int where 7 * 60 <= it <= 9 * 60
+type StandardWeek = Int where 36 * 60 <= it <= 44 * 60
+
+fn date_cell(day: Int?) -> Text {
+  number = day else return ""
+  "{date("2028-02-20").plus_days(number) else panic("a test's date is valid")}"
+}
+
+fn time_cell(minutes: Int) -> Text { "{minutes / 60}:{(minutes % 60).zero_pad(2)}" }
+
+fn Person.is_employed(self, day: Int) -> Bool { (@joined else day) <= day <= (@left else day) }
+
+// Runs the command on these people's files, and compares all that it prints with the clerk's table.
+fn expect_clerks_table(people: [Person], standard_day: Int, standard_week: Int, is_valid: Bool) {
+  var planned: List<DayMinutes> = [
+    600, 600, 600, 600, 600, 0, 0, 420, 420, 0, 420, 420, 0, 0, 450, 0, 0,
+  ]
+  if not is_valid { planned[1] = 601 }
+
+  var calendar = "date,hours\n", hours = "employee,date,hours\n"
+  for day in reverse 0..planned.size {
+    calendar.add("{date_cell(day)},{time_cell(planned[day])}\n")
+    for id, person in people {
+      if person.is_employed(day) and person.worked[day] > 0 {
+        hours.add("E{id},{date_cell(day)},{time_cell(person.worked[day])}\n")
+      }
+    }
+  }
+
+  var staff = "employee,joined,left\n"
+  var expected = "employee,first,last,worked,regular,daily,weekly,period,overtime\n"
+  for id, person in people {
+    staff.add("E{id},{date_cell(person.joined)},{date_cell(person.left)}\n")
+    employed = List.filled_by(planned.size, day => day).filter(day => person.is_employed(day))
+    (some(first), some(last)) = (employed.first(), employed.last()) else continue
+    worked = person.worked[first..last + 1]
+    filed = file_each_minute(planned, is_valid, first, worked, standard_day, standard_week)
+    extra = filed.daily + filed.weekly + filed.period
+    times = [filed.regular + extra, filed.regular, filed.daily, filed.weekly, filed.period, extra]
+    expected.add("E{id},{date_cell(first)},{date_cell(last)},{times.map(time_cell).join(",")}\n")
+  }
+
+  with_example(() => {
+    change_file(
+      "agreement.json",
+      `"2027-04-05", "last": "2027-05-09"`,
+      `"2028-02-20", "last": "2028-03-07"`,
+    )
+    change_file("agreement.json", `day": "8:00`, `day": "` + time_cell(standard_day))
+    change_file("agreement.json", "40:00", time_cell(standard_week))
+    write_file("calendar.csv", calendar)
+    write_file("staff.csv", staff)
+    write_file("hours.csv", hours)
+    outcome = run_command(overtime_command)
+    expect outcome.stdout == expected
+    expect outcome.exit_code == if is_valid { 0 } else { 1 }
+  })
+}
+
+test "the table agrees with the clerk, for any staff and standard hours" (
+  people: People,
+  standard_day: StandardDay,
+  standard_week: StandardWeek,
+  is_valid: Bool,
+) with scenarios {
+  expect_clerks_table(people, standard_day, standard_week, is_valid)
+}
+
+test "the table agrees with the clerk, for every joining and leaving date" with scenarios {
+  var people = List<Person>()
+  worked: [DayMinutes; 17] = [
+    610, 600, 600, 600, 600, 45, 0, 470, 420, 300, 420, 420, 400, 0, 500, 450, 450,
+  ]
+  people.push(Person { joined: none, left: none, worked })
+  for joined in -2..=18 {
+    people.push(Person { joined, left: none, worked })
+    people.push(Person { joined: none, left: joined, worked })
+    for left in joined..=18 { people.push(Person { joined, left, worked }) }
+  }
+
+  expect_clerks_table(people, 7 * 60 + 45, 38 * 60 + 50, is_valid: each(true, false))
 }

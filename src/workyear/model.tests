@@ -1,50 +1,9 @@
-// Compares `settle` with a clerk who goes through the work one minute at a time, and files each
-// minute in exactly one place. The clerk calls none of the library's arithmetic.
+// Compares `settle` with a clerk who files each minute.
 import ./calendar { Calendar }
+import ./clerk { Filed, file_each_minute }
 import ./fixtures { days, days_off, usual_calendar }
 import ./overtime
 import ./timesheet { DayMinutes, Timesheet }
-
-data Filed { regular: Int = 0, daily: Int = 0, weekly: Int = 0, period: Int = 0 }
-
-// Days are numbered from the start of the period, and `worked` starts on the day `joined`.
-fn file_each_minute(
-  planned: [DayMinutes],
-  is_valid: Bool,
-  joined: Int,
-  worked: [DayMinutes],
-) -> Filed {
-  var filed = Filed {}, this_week = 0
-  for index, minutes in worked {
-    day = joined + index
-    if day % 7 == 0 { this_week = 0 }
-
-    var days_in_week = 0, week_plan = 0
-    for other, plan in planned {
-      if other / 7 != day / 7 { continue }
-      days_in_week += 1
-      if joined <= other < joined + worked.size { week_plan += plan }
-    }
-
-    for minute in 1..=minutes {
-      if minute > 8 * 60 and not (is_valid and minute <= planned[day]) {
-        filed.daily += 1
-        continue
-      }
-
-      this_week += 1
-      if this_week * 7 > 40 * 60 * days_in_week and not (is_valid and this_week <= week_plan) {
-        filed.weekly += 1
-      } else if (filed.regular + 1) * 7 > 40 * 60 * worked.size {
-        filed.period += 1
-      } else {
-        filed.regular += 1
-      }
-    }
-  }
-
-  filed
-}
 
 fn filed_by_library(calendar: Calendar, joined: Int, worked: [DayMinutes]) -> Filed {
   var sheet = Timesheet(days(joined, joined + worked.size - 1))
