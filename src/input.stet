@@ -105,8 +105,44 @@ spec fn has_dates(span: Span, range: DateRange) -> Bool {
 
 pub fn read_calendar(text: Str, take agreement: Agreement) -> Calendar {
   claim if succeeds { result.agreement == old agreement }
+  claim if succeeds {
+    every csv.Reader.decode<CalendarRow>(_, _) returned row {
+      result.planned.get(row.date.day_number() - result.agreement.period.first) == row.hours.minutes
+    }
+  }
 
-  var plan = Timesheet(agreement.period)
+  claim if succeeds {
+    every index in 0..result.planned.size {
+      any csv.Reader.decode<CalendarRow>(_, _) returned row {
+        row.date.day_number() == result.agreement.period.first + index
+      }
+    }
+  }
+
+  plan = read_plan(text, agreement.period)
+  Calendar(agreement, plan) catch e {
+    fail Invalid { message: "{e.date} is missing (list a day off as 0:00)" }
+  }
+}
+
+fn read_plan(text: Str, period: Span) -> Timesheet {
+  claim if succeeds { result.span == period }
+  claim if succeeds {
+    every csv.Reader.decode<CalendarRow>(_, _) returned row {
+      period.has(row.date.day_number())
+        and result.entries[row.date.day_number() - period.first] == row.hours.minutes
+    }
+  }
+
+  claim if succeeds {
+    every index, entry in result.entries {
+      entry is none or any csv.Reader.decode<CalendarRow>(_, _) returned row {
+        row.date.day_number() == period.first + index
+      }
+    }
+  }
+
+  var plan = Timesheet(period)
   for_each_row<CalendarRow>(text, row => {
     plan.record(row.date, row.hours.minutes) catch e {
       fail Invalid {
@@ -118,9 +154,7 @@ pub fn read_calendar(text: Str, take agreement: Agreement) -> Calendar {
     }
   })
 
-  Calendar(agreement, plan) catch e {
-    fail Invalid { message: "{e.date} is missing (list a day off as 0:00)" }
-  }
+  plan
 }
 
 // Returns the staff, with no hours recorded yet.
@@ -131,6 +165,14 @@ pub fn read_staff(text: Str, agreement: Agreement) -> Staff {
 
   claim if succeeds {
     every csv.Reader.decode<StaffRow>(_, _) returned row { result.sheets.has(row.employee) }
+  }
+
+  claim if succeeds {
+    every _, entry in result.sheets {
+      if entry is some(sheet) {
+        every minutes in sheet.entries { minutes is none }
+      }
+    }
   }
 
   var sheets = Map<Text, Timesheet?>()
@@ -162,6 +204,24 @@ pub fn Staff.read_hours(edit self, text: Str) {
     (old @sheets).get(employee) is some(earlier) and entry?.span == earlier?.span
   }
 
+  claim every employee, _ in old @sheets { @sheets.has(employee) }
+
+  // Every row is recorded for its employee and date, and nothing else changes.
+  claim if succeeds {
+    every csv.Reader.decode<HoursRow>(_, _) returned row {
+      @recorded(row.employee, row.date.day_number()) == row.hours.minutes
+    }
+  }
+
+  claim every employee: Text {
+    every day: Int {
+      @recorded(employee, day) == (old self).recorded(employee, day)
+        or any csv.Reader.decode<HoursRow>(_, _) returned row {
+          row.employee == employee and row.date.day_number() == day
+        }
+    }
+  }
+
   for_each_row<HoursRow>(text, row => {
     invariant every employee, entry in @sheets {
       (old @sheets).get(employee) is some(earlier) and entry?.span == earlier?.span
@@ -180,6 +240,15 @@ pub fn Staff.read_hours(edit self, text: Str) {
       }
     }
   })
+}
+
+pub spec fn Staff.recorded(self, employee: Str, day: Int) -> Int? {
+  if @sheets.get(employee) is some(some(sheet))
+      and sheet.entries.get(day - sheet.span.first) is some(some(minutes)) {
+    minutes
+  } else {
+    none
+  }
 }
 
 fn DateRange.span(self) -> Span {
