@@ -33,6 +33,14 @@ fn change_file(name: Str, before: Str, after: Str) {
   write_file(name, text.replace(before, after))
 }
 
+fn change_period(first: Str, last: Str) {
+  change_file(
+    "agreement.json",
+    `"2027-04-05", "last": "2027-05-09"`,
+    "\"{first}\", \"last\": \"{last}\"",
+  )
+}
+
 fn refusal(message: Str) -> CommandResult {
   CommandResult { exit_code: 2, stderr: "workyear: {message}\n" }
 }
@@ -67,6 +75,40 @@ test "every kind of breach is listed" with scenarios {
 
         """,
     }
+  })
+}
+
+test "both commands list every breach, however many there are" with scenarios {
+  year = date("2027-04-01").through(date("2028-03-31"))
+  var expected =
+    year.map(day => "{day}: 24:00 planned in a day, over the limit of 10:00\n").join("")
+  weeks = List.filled_by(52, week => "{year[7 * week]} to {year[7 * week + 6]}")
+  for week in weeks {
+    expected.add("{week}: 168:00 planned in a week, over the limit of 52:00\n")
+  }
+
+  expected.add("""
+    2027-04-01 to 2028-03-31: 8784:00 planned in the period, over the limit of 2091:25
+    2027-04-01 to 2028-03-29: 52 long weeks in a row, over the limit of 3
+    2027-04-01 to 2027-06-30: 13 long weeks in a quarter, over the limit of 3
+    2027-07-01 to 2027-09-30: 14 long weeks in a quarter, over the limit of 3
+    2027-10-01 to 2027-12-31: 13 long weeks in a quarter, over the limit of 3
+    2028-01-01 to 2028-03-31: 12 long weeks in a quarter, over the limit of 3
+    2027-04-01 to 2028-03-31: 366 workdays in the period, over the limit of 26
+
+    """)
+  for week in weeks {
+    expected.add("{week}: 7 workdays in a week, over the limit of 6\n")
+  }
+
+  expected.add("2027-04-01 to 2028-03-31: 366 workdays in a row, over the limit of 6\n")
+
+  with_example(() => {
+    change_period("2027-04-01", "2028-03-31")
+    write_file("calendar.csv", "date,hours\n" + year.map(day => "{day},24\n").join(""))
+    expect run_command(check_command) == CommandResult { exit_code: 1, stdout: expected }
+    expect run_command(overtime_command).stderr
+      == "workyear: the calendar isn't valid, so overtime starts at the standard day and week\n{expected}"
   })
 }
 
@@ -159,6 +201,19 @@ test "the detail shows where each minute of overtime was found" with scenarios {
   })
 }
 
+test "the detail lists even one minute of overtime" with scenarios {
+  with_example(() => {
+    write_file("hours.csv", "employee,date,hours\nChiba,2027-04-19,8:01\nChiba,2027-04-20,8:00\n")
+    expect run_command("{overtime_command} --detail") == CommandResult {
+      stdout: """
+        employee,first,last,pass,counted,limit,overtime
+        Chiba,2027-04-19,2027-04-19,daily,8:01,8:00,0:01
+
+        """,
+    }
+  })
+}
+
 test "overtime under an invalid calendar comes with a warning" with scenarios {
   with_example(() => {
     change_file("calendar.csv", "04-05,10:00", "04-05,10:01")
@@ -211,7 +266,7 @@ test "a mistake in the staff list is refused" with scenarios {
   })
 }
 
-test "hours that fit no timesheet are refused" with scenarios {
+test "hours that are mistaken or fit no timesheet are refused" with scenarios {
   (row, message) = each(
     ("Endo,2027-04-05,8", "Endo isn't on the staff list"),
     ("Doi,2027-04-05,8", "Doi wasn't employed during the period"),
@@ -223,6 +278,10 @@ test "hours that fit no timesheet are refused" with scenarios {
       "Aoki,2027-05-10,8",
       "2027-05-10 is outside Aoki's days in the period (2027-04-05 to 2027-05-09)",
     ),
+    ("aoki,2027-04-11,8", "aoki isn't on the staff list"),
+    ("Aoki ,2027-04-11,8", "Aoki  isn't on the staff list"),
+    ("Aoki,2027-04-11,", "hours: must be hours and minutes, such as 8:30"),
+    ("Aoki,2027-04-11,24:01", "hours: can't be more than 24:00"),
     ("Aoki,2027-04-05,1", "Aoki has two rows for 2027-04-05"),
   )
   with_example(() => {
@@ -310,11 +369,7 @@ fn expect_clerks_table(people: [Person], standard_day: Int, standard_week: Int, 
   }
 
   with_example(() => {
-    change_file(
-      "agreement.json",
-      `"2027-04-05", "last": "2027-05-09"`,
-      `"2028-02-20", "last": "2028-03-07"`,
-    )
+    change_period("2028-02-20", "2028-03-07")
     change_file("agreement.json", `day": "8:00`, `day": "` + time_cell(standard_day))
     change_file("agreement.json", "40:00", time_cell(standard_week))
     write_file("calendar.csv", calendar)

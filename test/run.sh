@@ -30,5 +30,19 @@ expect_text out '2027-04-05: 10:01 planned in a day'
 expect_exit 2 "$PROGRAM" check agreement.json missing
 expect_text err 'no such file or folder'
 
+expect_exit 2 "$PROGRAM" check agreement.json
+expect_text err 'too few arguments'
+
+# A report that was lost mustn't pass for a whole one, whether or not the calendar is valid.
+to_full_disk() { "$@" > /dev/full; }
+if [ -c /dev/full ]; then
+  for calendar in calendar.csv too-long.csv; do
+    expect_exit 3 to_full_disk "$PROGRAM" check agreement.json $calendar
+    expect_text err 'the output is incomplete'
+    expect_exit 3 to_full_disk "$PROGRAM" overtime agreement.json $calendar staff.csv hours.csv
+    expect_text err 'the output is incomplete'
+  done
+fi
+
 expect_exit 0 "$PROGRAM" --help
 expect_text out usage
