@@ -54,3 +54,8 @@ test "no limit has a default" {
     message: "{name}: is needed",
   }
 }
+
+test "a limit may be the whole of a day or a week" {
+  agreement = read_agreement(unusual_agreement.replace("9:30", "24:00").replace("51:15", "168:00"))
+  expect (agreement.max_day, agreement.max_week) == (24 * 60, 168 * 60)
+}

@@ -26,6 +26,14 @@ pub proof fn every_minute_is_counted_once(
   minutes_are_regular_or_overtime(statement.weeks)
 }
 
+// The rules below are about tallies, and this ties them to the totals that are reported.
+pub proof fn each_total_is_from_its_own_pass(statement: Statement) {
+  claim statement.daily_overtime() == statement.days.sum(day => max(day.minutes - day.limit, 0))
+  claim statement.weekly_overtime()
+    == statement.weeks.sum(week => max(week.minutes - week.limit, 0))
+  claim statement.period_overtime() == max(statement.period.minutes - statement.period.limit, 0)
+}
+
 pub proof fn valid_long_hours_are_not_overtime(
   calendar: Calendar,
   sheet: Timesheet,
