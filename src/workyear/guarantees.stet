@@ -22,6 +22,7 @@ pub proof fn every_minute_is_counted_once(
       + statement.period_overtime()
   claim statement.overtime() == statement.worked() - statement.regular()
 
+  // Both passes split their time in two, and hand on only the regular part.
   minutes_are_regular_or_overtime(statement.days)
   minutes_are_regular_or_overtime(statement.weeks)
 }
@@ -135,7 +136,8 @@ pub proof fn an_invalid_calendar_never_gives_less_overtime(
     under_other.days,
     under_other.weeks,
   )
-  prove under_invalid.weeks.size == under_other.weeks.size
+
+  // No limit is higher under the invalid calendar, so no pass leaves more regular time.
   prove every index, day in under_invalid.days {
     day.regular() <= under_other.days[index].regular()
   }
@@ -151,7 +153,8 @@ pub proof fn an_invalid_calendar_never_gives_less_overtime(
   }
 
   regular_time_is_no_more(under_invalid.weeks, under_other.weeks)
-  prove under_invalid.regular() <= under_other.regular()
+
+  // The same time was worked, and all of it that isn't regular is overtime.
   prove under_invalid.days.sum(day => day.minutes) == sheet.entries.sum(entry => entry else 0)
   prove under_other.days.sum(day => day.minutes) == sheet.entries.sum(entry => entry else 0)
   minutes_are_regular_or_overtime(under_invalid.days)

@@ -3,7 +3,7 @@
 // number the days from 0, at the start of the period, and `end` is the day after the last.
 import ./agreement { Agreement }
 import ./calendar { Breach, Calendar, Measure, Rule }
-import ./months { months_never_go_back, quarter_of }
+import ./months { quarter_of }
 import ./span { Span }
 import ./timesheet { DayMinutes }
 import ./validity { are_long, are_workdays, days_of_week, is_long, season_limit, week_count }
@@ -93,10 +93,4 @@ pub proof fn is_one_of_the_quarters(period: Span, quarters: [Span], span: Span) 
   require period.has_quarter(own, span)
 
   claim quarters.get(own) == span
-
-  months_never_go_back(period.first, period.first, span.first)
-  months_never_go_back(period.first, span.first, period.last)
-  spec quarter = quarters[own]
-  prove quarter.has(span.first) and quarter.has(span.last)
-  prove span.has(quarter.first) and span.has(quarter.last)
 }

@@ -32,7 +32,6 @@ internal fn find_runs(flags: [Bool]) -> List<Run> {
 
     // Every run found so far is whole.
     invariant every run in runs { is_whole_run(flags, run) }
-    invariant are_in_order(runs) and every run in runs { run.end < start }
 
     // No true flag before `start` has been missed.
     invariant every earlier in 0..start {

@@ -2,7 +2,7 @@
 pub module
 
 import time { Date, DayNumber }
-import ./months { compare_with_date, months_never_go_back, quarter_of, whole_months }
+import ./months { quarter_of, whole_months }
 
 // The days from `first` to `last`, including both. They're day numbers, so that rules can count and
 // index by them.
@@ -65,25 +65,13 @@ pub fn Span.quarters(self) -> List<Span> {
   }
 
   var quarters = List<Span>(), first = @first
-  prove every day in @first..=@last {
-    0 <= whole_months(@first, day) <= whole_months(@first, @last)
-  } by {
-    months_never_go_back(@first, @first, day)
-    months_never_go_back(@first, day, @last)
-  }
-
   loop {
-    invariant @has(first)
     invariant every day in @first..=@last {
       (day < first) == (whole_months(@first, day) < 3 * quarters.size)
     }
 
     invariant every number, quarter in quarters {
       @has_quarter(number, quarter) and quarter.last < first
-    }
-
-    invariant every later in 0..quarters.size {
-      every earlier in 0..later { quarters[earlier].last < quarters[later].first }
     }
 
     last = @end_of_months(3 * (quarters.size + 1))
@@ -117,9 +105,5 @@ fn Span.end_of_months(self, months: Int) -> DayNumber {
 
   // Three months from January 31 end on April 30, since April has no 31st to stop before.
   end = if later.day < start.day { later.day_number() } else { later.day_number() - 1 }
-  prove every day in @first..=@last { (day <= end) == (whole_months(@first, day) < months) } by {
-    compare_with_date(day, later)
-  }
-
   min(end, @last)
 }

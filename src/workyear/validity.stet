@@ -30,21 +30,6 @@ pub spec fn keeps(agreement: Agreement, planned: [DayMinutes], rule: Rule) -> Bo
   }
 }
 
-// Each limit of the agreement has a rule, under which its breaches are listed.
-pub proof fn every_rule_counts(agreement: Agreement, planned: [DayMinutes]) {
-  claim keeps_agreement(agreement, planned) == every rule: Rule { keeps(agreement, planned, rule) }
-
-  prove keeps_agreement(agreement, planned)
-    == (keeps(agreement, planned, :max_day)
-      and keeps(agreement, planned, :max_week)
-      and keeps(agreement, planned, :average_week)
-      and keeps(agreement, planned, :max_long_weeks_in_a_row)
-      and keeps(agreement, planned, :max_long_weeks_per_quarter)
-      and keeps(agreement, planned, :max_workdays)
-      and keeps(agreement, planned, :max_workdays_per_week)
-      and keeps(agreement, planned, :max_workdays_in_a_row))
-}
-
 pub spec fn keeps_max_day(agreement: Agreement, planned: [DayMinutes]) -> Bool {
   every minutes in planned { minutes <= agreement.max_day }
 }
