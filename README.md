@@ -71,24 +71,49 @@ fn leavers_overtime(calendar: Calendar, left: Date, worked: [(Date, DayMinutes)]
 ```
 
 ## What's proved
-These hold for every call of the library that returns. The definitions are in validity.stet and
-guarantees.stet, in src/workyear.
-- A calendar has no breaches exactly when it keeps every limit of the agreement. Which dates make up
-  a quarter is only tested, and so are the dates and figures that a breach gives.
-- Each pass uses the limit in the table above, on only the time that the pass before it left.
+These hold for every call that returns.
+
+**Of the calendar.** The definitions are in validity.stet, listing.stet and months.stet, in
+src/workyear.
+- A calendar has no breaches exactly when it keeps every limit of the agreement.
+- Every breach is listed once, by rule and then by date, with the right dates and figures, and
+  nothing else is listed. A run that's too long is one breach, for the whole run.
+- Quarters and the limit of a year are as NOTES.md gives them, whichever day the period starts on.
+
+**Of overtime.** The definitions are in src/workyear/guarantees.stet.
+- Each pass uses the limit in the table above, on only the time that the pass before it left, and
+  each of the three totals is from its own pass.
 - No minute is counted twice or lost: regular time and the three kinds of overtime add up to the
   time on the timesheet.
 - Hours within a valid calendar's plan for a day aren't daily overtime, and those within its plan
   for a week aren't weekly overtime.
 - The period pass averages over just the days of the timesheet, and `days_employed` gives exactly
-  the period's days from joining to leaving. That the command joins the two is only tested.
+  the period's days from joining to leaving. If you call the library, joining the two is up to you.
 - Whatever the calendar says, a day's or a week's regular time is never over both the agreement's
   standard and its maximum, and regular time never averages more than the standard week.
 - Someone who's employed for the whole period, and on no day works more than a valid calendar plans,
   has no overtime.
+- For the same timesheet, an invalid calendar never gives less overtime in total than any other
+  calendar with the same period and standard hours.
+
+**Of the command.** The claims are in src/input.stet and src/main.stet. They start from the fields
+and rows that were parsed, stop before the text that's printed, and cover only files that are
+accepted.
+- Each limit, the period and every busy season in the agreement file reach the library unchanged.
+- Each day of the calendar has the hours of the row for that date.
+- Each row of hours is put on that person's timesheet for that date, and no other time is.
+- Everyone who's reported is averaged over the days that `days_employed` gives for their own row of
+  the staff list, at the agreement file's standard week.
 
 ## What's only tested
-Reading the files, the printed reports and the exit codes are tested, with good and damaged input.
-The three passes are also compared with a model that files one minute at a time, and a script runs
-a whole year for 4,000 people. Indexes, ranges and sums that aren't proved safe are checked at run
-time, as is the rule that a timesheet lies within the period.
+- Parsing the files, that good files are accepted, and that every row is read. These are tested with
+  good, mistaken and damaged input.
+- That the command settles each person's filled timesheet under the calendar that it read, and
+  prints a row for everyone who was employed. Its whole table is compared with a model that files
+  one minute at a time, for generated staff and standard hours, and for every joining and leaving
+  date in and around a short period. The library's passes are compared with that model too.
+- The words and figures of the reports, `--detail` and the exit codes, by examples. One has a whole
+  year of breaches, and a script runs a whole year for 4,000 people.
+
+Indexes, ranges and sums that aren't proved safe are checked at run time, as is the rule that a
+timesheet lies within the period.
