@@ -48,6 +48,11 @@ fn load<T: Owned>(file: cli.File, parse: fn(Str) -> T fails input.Invalid) -> T 
 }
 
 fn load_calendar(agreement_file: cli.File, calendar_file: cli.File) -> Calendar {
+  claim if succeeds {
+    any input.read_agreement(_) returned written { result.agreement == written }
+      and any input.read_calendar(_, _) returned calendar { result == calendar }
+  }
+
   agreement = load(agreement_file, text => input.read_agreement(text))
   load(calendar_file, text => input.read_calendar(text, agreement))
 }
