@@ -17,3 +17,9 @@ test "a leaver's two long days are averaged over two days" {
   worked: List<(Date, DayMinutes)> = [(date("2027-04-01"), 600), (date("2027-04-02"), 600)]
   expect leavers_overtime(calendar, date("2027-04-02"), worked) == 1200 - 685
 }
+
+test "a leaving date in the wrong year isn't taken to mean no overtime" {
+  calendar = usual_calendar(hours([10, 10, 10, 10, 0, 0, 0]))
+  worked: List<(Date, DayMinutes)> = [(date("2027-04-01"), 600), (date("2027-04-02"), 600)]
+  expect leavers_overtime(calendar, date("2026-04-02"), worked) fails _
+}
