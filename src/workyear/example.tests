@@ -1,7 +1,8 @@
 // The example in README.md. Keep the two alike.
 import time { Date }
 import ./calendar { Calendar }
-import ./fixtures { date, hours, usual_calendar }
+import ./clerk { file_each_minute }
+import ./fixtures { date, days, days_off, hours, usual_calendar }
 import ./overtime
 import ./timesheet { DayMinutes, Timesheet }
 
@@ -22,4 +23,22 @@ test "a leaving date in the wrong year isn't taken to mean no overtime" {
   calendar = usual_calendar(hours([10, 10, 10, 10, 0, 0, 0]))
   worked: List<(Date, DayMinutes)> = [(date("2027-04-01"), 600), (date("2027-04-02"), 600)]
   expect leavers_overtime(calendar, date("2026-04-02"), worked) fails _
+}
+
+// Days are numbered from the start of a period of one week.
+type Day = Int where -3 <= it <= 9
+type Work = List<DayMinutes> where 1 <= it.size <= 9
+
+test "all of a leaver's work is settled, or else it's refused" (left: Day, work: Work) {
+  calendar = usual_calendar(hours([10, 10, 10, 10, 0, 0, 0]))
+  worked = List.filled_by(work.size, day => (days(day, day).first_date(), work[day]))
+  leaving_date = days(left, left).first_date()
+  days_employed = min(left + 1, 7)
+  if work.size > days_employed {
+    expect leavers_overtime(calendar, leaving_date, worked) fails _
+  } else {
+    filed = file_each_minute(calendar.planned, true, 0, work + days_off(days_employed - work.size))
+    expect leavers_overtime(calendar, leaving_date, worked)
+      == filed.daily + filed.weekly + filed.period
+  }
 }
