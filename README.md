@@ -62,8 +62,10 @@ lists what it breaks. Then call `overtime.settle` for each person, which returns
 a tally for every day, every week and the period.
 
 ```stet
+data NotEmployed {}
+
 fn leavers_overtime(calendar: Calendar, left: Date, worked: [(Date, DayMinutes)]) -> Int {
-  employed = calendar.agreement.days_employed(joined: none, left: left) else return 0
+  employed = calendar.agreement.days_employed(joined: none, left: left) else fail NotEmployed {}
   var sheet = Timesheet(employed)
   for (day, minutes) in worked { sheet.record(day, minutes) }
   overtime.settle(calendar, sheet).overtime()

@@ -6,8 +6,10 @@ import ./fixtures { date, days, days_off, hours, usual_calendar }
 import ./overtime
 import ./timesheet { DayMinutes, Timesheet }
 
+data NotEmployed {}
+
 fn leavers_overtime(calendar: Calendar, left: Date, worked: [(Date, DayMinutes)]) -> Int {
-  employed = calendar.agreement.days_employed(joined: none, left: left) else return 0
+  employed = calendar.agreement.days_employed(joined: none, left: left) else fail NotEmployed {}
   var sheet = Timesheet(employed)
   for (day, minutes) in worked { sheet.record(day, minutes) }
   overtime.settle(calendar, sheet).overtime()
@@ -22,7 +24,7 @@ test "a leaver's two long days are averaged over two days" {
 test "a leaving date in the wrong year isn't taken to mean no overtime" {
   calendar = usual_calendar(hours([10, 10, 10, 10, 0, 0, 0]))
   worked: List<(Date, DayMinutes)> = [(date("2027-04-01"), 600), (date("2027-04-02"), 600)]
-  expect leavers_overtime(calendar, date("2026-04-02"), worked) fails _
+  expect leavers_overtime(calendar, date("2026-04-02"), worked) fails NotEmployed {}
 }
 
 // Days are numbered from the start of a period of one week.
