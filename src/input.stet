@@ -105,6 +105,7 @@ spec fn has_dates(span: Span, range: DateRange) -> Bool {
 
 pub fn read_calendar(text: Str, take agreement: Agreement) -> Calendar {
   claim if succeeds { result.agreement == old agreement }
+  claim if succeeds { read_every_row<CalendarRow>(text) }
   claim if succeeds {
     every csv.Reader.decode<CalendarRow>(_, _) returned row {
       result.planned.get(row.date.day_number() - result.agreement.period.first) == row.hours.minutes
@@ -127,6 +128,7 @@ pub fn read_calendar(text: Str, take agreement: Agreement) -> Calendar {
 
 fn read_plan(text: Str, period: Span) -> Timesheet {
   claim if succeeds { result.span == period }
+  claim if succeeds { read_every_row<CalendarRow>(text) }
   claim if succeeds {
     every csv.Reader.decode<CalendarRow>(_, _) returned row {
       period.has(row.date.day_number())
@@ -159,6 +161,7 @@ fn read_plan(text: Str, period: Span) -> Timesheet {
 
 // Returns the staff, with no hours recorded yet.
 pub fn read_staff(text: Str, agreement: Agreement) -> Staff {
+  claim if succeeds { read_every_row<StaffRow>(text) }
   claim if succeeds {
     every employee, entry in result.sheets { is_listed(agreement, employee, entry?.span) }
   }
@@ -200,6 +203,7 @@ pub spec fn is_listed(agreement: Agreement, employee: Str, employed: Span?) -> B
 
 // Work that fits no timesheet is refused and not skipped, since it would go unpaid.
 pub fn Staff.read_hours(edit self, text: Str) {
+  claim if succeeds { read_every_row<HoursRow>(text) }
   claim every employee, entry in @sheets {
     (old @sheets).get(employee) is some(earlier) and entry?.span == earlier?.span
   }
@@ -255,6 +259,15 @@ fn DateRange.span(self) -> Span {
   Span.between(@first, @last) else panic("a range's dates are in order")
 }
 
+// A `Row` was made from each of the rows that follow the text's header.
+spec fn read_every_row<Row: csv.Csv + Owned>(text: Str) -> Bool {
+  csv.Reader.decode<Row> never failed and any csv.named_reader(source) returned reader {
+    source == text and csv.Reader.decode<Row>.calls.size == rows_left(reader)
+  }
+}
+
+spec fn rows_left(reader: csv.Reader) -> Int { csv.table_of(reader.remaining(), ',').size }
+
 // Passes each row of a CSV file to `handle`, and adds the line's number to its failure.
 fn for_each_row<Row: csv.Csv + Owned>(text: Str, handle: fn(Row) fails Invalid) {
   var reader = csv.named_reader(text, ',') catch e { fail Invalid { message: "{e}" } }
@@ -266,7 +279,11 @@ fn for_each_row<Row: csv.Csv + Owned>(text: Str, handle: fn(Row) fails Invalid) 
     }
   }
 
+  spec row_count = rows_left(reader)
   while (reader.next() catch e { fail Invalid { message: "{e}" } }) {
+    invariant csv.Reader.decode<Row>.calls.size + rows_left(reader) == row_count
+    invariant reader.separator_byte() == ',' and not reader.is_exact()
+
     row = reader.decode<Row>() catch e { fail Invalid { message: "{e}" } }
     handle(row) catch e {
       fail Invalid { message: "{e.message}, on line {reader.line}" }

@@ -157,6 +157,29 @@ test "files saved on Windows are read" with scenarios {
   })
 }
 
+test "every row counts, however the file is laid out" with scenarios {
+  (name, text) = each(
+    ("calendar.csv", example_calendar),
+    ("staff.csv", example_staff),
+    ("hours.csv", example_hours),
+  )
+  lines = text.lines()
+  relaid = each(
+    lines.join("\n"),
+    lines.map(line => "\n{line}\n").join(""),
+    "\u{feff}{lines.join("\r\n")}\r\n",
+    lines.map(line => "#note,{line}\n").join(""),
+    lines
+      .map(line => "{line.split(',').map(cell => "\"{cell}\"").reversed().join(",")}\n")
+      .join(""),
+  )
+  with_example(() => {
+    expected = run_command(overtime_command)
+    write_file(name, relaid)
+    expect run_command(overtime_command) == expected
+  })
+}
+
 test "a missing file is refused" with scenarios {
   with_example(() => {
     expect run_command("check agreement.json x") == refusal("x: no such file or folder")
