@@ -6,6 +6,7 @@ import ./input
 import ./report
 import ./workyear/calendar { Calendar }
 import ./workyear/overtime
+import ./workyear/timesheet { Timesheet }
 
 // Checks a factory's averaged work calendar, and finds the overtime that's worked under it.
 data Options { command: Command }
@@ -82,6 +83,22 @@ fn report_overtime(options: Overtime) -> Outcome {
     }
   }
 
+  // Each statement is from that person's filled timesheet, under the calendar that was read.
+  claim before report.Layout.rows(_, employee, statement) {
+    any overtime.settle(calendar, sheet) returned settled {
+      settled == statement
+        and any load_calendar returned loaded { loaded == calendar }
+        and is_filled_sheet(employee, sheet)
+    }
+  }
+
+  // Nobody who was employed is left out.
+  claim if succeeds {
+    any input.Staff.read_hours(staff, _) returned _ {
+      every employee, entry in staff.sheets { entry is none or is_reported(employee) }
+    }
+  }
+
   calendar = load_calendar(options.agreement, options.calendar)
   var staff = load(options.staff, text => input.read_staff(text, calendar.agreement))
   load(options.hours, text => staff.read_hours(text))
@@ -89,6 +106,10 @@ fn report_overtime(options: Overtime) -> Outcome {
   layout: report.Layout = if options.detail { :detail } else { :totals }
   var output = "{layout.header}\n"
   for employee, entry in staff.sheets {
+    invariant every id, listed in staff.sheets {
+      _rest.has(id) or listed is none or is_reported(id)
+    }
+
     if entry is some(sheet) {
       output.add(layout.rows(employee, overtime.settle(calendar, sheet)))
     }
@@ -102,6 +123,17 @@ fn report_overtime(options: Overtime) -> Outcome {
   Log.line("workyear: the calendar isn't valid, so overtime starts at the standard day and week")
   io.print_error(report.describe_breaches(breaches).trim_end())
   :invalid_calendar
+}
+
+// This is the employee's timesheet, just as the hours file left it.
+spec fn is_filled_sheet(employee: Str, sheet: Timesheet) -> Bool {
+  any input.Staff.read_hours(staff, _) returned _ {
+    staff.sheets.get(employee) is some(some(filled)) and filled == sheet
+  }
+}
+
+spec fn is_reported(employee: Str) -> Bool {
+  any report.Layout.rows(_, reported, _) returned _ { reported == employee }
 }
 
 fn run(command: Command) -> Outcome {
