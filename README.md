@@ -10,8 +10,10 @@ in three passes. Each pass sees only the time that the one before it left.
 | Weekly | the standard week, or the planned week if that's longer |
 | Period | a standard week for each seven days that the person was employed |
 
-If the calendar breaks the agreement, its long days and weeks count for nothing. That and the other
-choices that the spec left open are in NOTES.md. The results are times, and not pay.
+A week's plan counts only for the days that the person was employed. If the period's last week is
+short, as a year's always is, its standard hours are prorated. If the calendar breaks the agreement,
+its long days and weeks count for nothing. These and the other choices that the spec left open are
+in NOTES.md. The results are times, and not pay.
 
 ## The command
 `stet build` writes the command to tmp/main. The example is a period of five weeks, in which Baba
@@ -30,11 +32,12 @@ leaves after the two busy ones and Chiba joins for the rest.
 Add `--detail` to `overtime` to list each day, week and period in which overtime was found.
 
 The exit code is 0 if the calendar is valid, 1 if it isn't, 2 if the input was refused, and 3 if the
-output couldn't be written. With an invalid calendar, `check` lists the breaches, and `overtime`
-prints its table and lists them on standard error.
+output couldn't be written, or 141 if that's because a pipe was closed. With an invalid calendar,
+`check` lists the breaches, and `overtime` prints its table and lists them on standard error.
 
 ### The files
-Files are UTF-8, and rows may be in any order. Write times as `8:30` or `8`, without breaks.
+Files are UTF-8, and rows and columns may be in any order. Other columns are ignored. Write dates as
+`2027-04-05`, and times as `8:30` or `8`, with breaks already taken off.
 
 | File | Columns | |
 |-|-|-|
@@ -59,7 +62,11 @@ The agreement is JSON, as in example/agreement.json, and every field is needed.
 It's in src/workyear, does no input or output, and counts in minutes. Record each day's plan in a
 `Timesheet` for the `Agreement`'s period, and make a `Calendar(agreement, plan)`. Its `breaches()`
 lists what it breaks. Then call `overtime.settle` for each person, which returns a `Statement` with
-a tally for every day, every week and the period.
+a tally for every day, every week and the period. A person's timesheet has to span just their
+`days_employed`. One for the whole period would average a leaver over days when they weren't there.
+
+To use it in another project, run `stet add THIS_FOLDER/src/workyear plant/overtime` there. Then
+import `plant/overtime`, and its other modules as in `import plant/overtime/calendar { Calendar }`.
 
 ```stet
 data NotEmployed {}
@@ -83,16 +90,16 @@ src/workyear.
 - Quarters and the limit of a year are as NOTES.md gives them, whichever day the period starts on.
 
 **Of overtime.** The definitions are in src/workyear/guarantees.stet.
-- Each pass uses the limit in the table above, on only the time that the pass before it left, and
-  each of the three totals is from its own pass.
+- Each pass uses the limit that's described at the top of this page, on only the time that the pass
+  before it left, and each of the three totals is from its own pass.
 - No minute is counted twice or lost: regular time and the three kinds of overtime add up to the
   time on the timesheet.
 - Hours within a valid calendar's plan for a day aren't daily overtime, and those within its plan
-  for a week aren't weekly overtime.
+  for the days of a week that the person was employed aren't weekly overtime.
 - The period pass averages over just the days of the timesheet, and `days_employed` gives exactly
   the period's days from joining to leaving. If you call the library, joining the two is up to you.
-- Whatever the calendar says, a day's or a week's regular time is never over both the agreement's
-  standard and its maximum, and regular time never averages more than the standard week.
+- Whatever the calendar says, a day's or a week's regular time is at most the agreement's maximum,
+  or its standard if that's longer. Regular time never averages more than the standard week.
 - Someone who's employed for the whole period, and on no day works more than a valid calendar plans,
   has no overtime.
 - For the same timesheet, an invalid calendar never gives less overtime in total than any other
@@ -102,18 +109,20 @@ src/workyear.
 and rows that were parsed, stop before the text that's printed, and cover only files that are
 accepted.
 - Each limit, the period and every busy season in the agreement file reach the library unchanged.
+- No row of the calendar, the staff list or the hours is skipped.
 - Each day of the calendar has the hours of the row for that date.
 - Each row of hours is put on that person's timesheet for that date, and no other time is.
-- Everyone who's reported is averaged over the days that `days_employed` gives for their own row of
-  the staff list, at the agreement file's standard week.
+- Everyone who was employed during the period is settled, from their own filled timesheet and under
+  the calendar that was read.
+- Each of them is averaged over the days that `days_employed` gives for their own row of the staff
+  list, at the agreement file's standard week.
 
 ## What's only tested
-- Parsing the files, that good files are accepted, and that every row is read. These are tested with
-  good, mistaken and damaged input.
-- That the command settles each person's filled timesheet under the calendar that it read, and
-  prints a row for everyone who was employed. Its whole table is compared with a model that files
-  one minute at a time, for generated staff and standard hours, and for every joining and leaving
-  date in and around a short period. The library's passes are compared with that model too.
+- Opening and parsing the files, and that good files are accepted. These are tested with good,
+  mistaken and damaged input.
+- That each person's result is printed. The command's whole table is compared with a model that
+  files one minute at a time, for generated staff and standard hours, and for every joining and
+  leaving date in and around a short period. The library's passes are compared with that model too.
 - The words and figures of the reports, `--detail` and the exit codes, by examples. One has a whole
   year of breaches, and a script runs a whole year for 4,000 people.
 
