@@ -131,6 +131,35 @@ test "a mistake in the agreement is refused" with scenarios {
   })
 }
 
+const day_too_long = `agreement.json: "standard_day": can't be more than 8:00`
+const week_too_long = `agreement.json: "standard_week": can't be more than 40:00`
+
+test "standard hours over the ceiling are refused" with scenarios {
+  (before, after, message) = each(
+    (`"40:00"`, `"48:00"`, week_too_long),
+    (`"40:00"`, `"40:01"`, week_too_long),
+    (`"40:00"`, `"400:00"`, week_too_long),
+    (`"8:00"`, `"8:01"`, day_too_long),
+    (`"8:00"`, `"18:00"`, day_too_long),
+    (`"8:00"`, `"80:00"`, day_too_long),
+  )
+  with_example(() => {
+    change_file("agreement.json", before, after)
+    expect run_command(each(check_command, overtime_command)) == refusal(message)
+  })
+}
+
+test "if both standards are over, the day is named, whichever comes first" with scenarios {
+  fields = [`"standard_day": "8:01"`, `"standard_week": "400:00"`]
+  first = each(0, 1)
+  with_example(() => {
+    change_file("agreement.json", `"standard_day": "8:00"`, "FIRST")
+    change_file("agreement.json", `"standard_week": "40:00"`, fields[1 - first])
+    change_file("agreement.json", "FIRST", fields[first])
+    expect run_command(each(check_command, overtime_command)) == refusal(day_too_long)
+  })
+}
+
 test "a mistake in the calendar is refused" with scenarios {
   (before, after, message) = each(
     ("2027-04-10,0:00\n", "", "2027-04-10 is missing (list a day off as 0:00)"),
