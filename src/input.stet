@@ -57,6 +57,8 @@ pub fn read_agreement(text: Str) -> Agreement {
     any json.decode_strict<AgreementFile>(_, _, _) returned file { is_as_written(result, file) }
   }
 
+  claim if succeeds { has_lawful_standards(result) }
+
   file = json.decode_strict<AgreementFile>(text.trim_prefix("\u{feff}")) catch e {
     fail Invalid { message: "{e}" }
   }
@@ -97,6 +99,10 @@ spec fn is_as_written(agreement: Agreement, file: AgreementFile) -> Bool {
     and every index, season in agreement.busy_seasons {
       has_dates(season, file.busy_seasons[index])
     }
+}
+
+pub spec fn has_lawful_standards(agreement: Agreement) -> Bool {
+  agreement.standard_day <= 8 * 60 and agreement.standard_week <= 40 * 60
 }
 
 spec fn has_dates(span: Span, range: DateRange) -> Bool {

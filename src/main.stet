@@ -8,6 +8,10 @@ import ./workyear/calendar { Calendar }
 import ./workyear/overtime
 import ./workyear/timesheet { Timesheet }
 
+// No calendar is judged, and nobody is settled, by standard hours that are over the ceilings.
+claim before Calendar.breaches(calendar) { input.has_lawful_standards(calendar.agreement) }
+claim before overtime.settle(calendar) { input.has_lawful_standards(calendar.agreement) }
+
 // Checks a factory's averaged work calendar, and finds the overtime that's worked under it.
 data Options { command: Command }
 

@@ -2,6 +2,7 @@
 import server/scenarios {
   CommandResult, read_file, read_file_bytes, run_command, start_command, write_file,
 }
+import ./workyear/agreement { WeekMinutes }
 import ./workyear/clerk { file_each_minute }
 import ./workyear/fixtures { date }
 import ./workyear/timesheet { DayMinutes }
@@ -39,6 +40,11 @@ fn change_period(first: Str, last: Str) {
     `"2027-04-05", "last": "2027-05-09"`,
     "\"{first}\", \"last\": \"{last}\"",
   )
+}
+
+fn change_standards(day: Int, week: Int) {
+  change_file("agreement.json", `day": "8:00`, `day": "` + time_cell(day))
+  change_file("agreement.json", `week": "40:00`, `week": "` + time_cell(week))
 }
 
 fn refusal(message: Str) -> CommandResult {
@@ -157,6 +163,26 @@ test "if both standards are over, the day is named, whichever comes first" with 
     change_file("agreement.json", `"standard_week": "40:00"`, fields[1 - first])
     change_file("agreement.json", "FIRST", fields[first])
     expect run_command(each(check_command, overtime_command)) == refusal(day_too_long)
+  })
+}
+
+test "an agreement is refused exactly when its standard hours are over a ceiling" (
+  standard_day: DayMinutes,
+  standard_week: WeekMinutes,
+) with scenarios {
+  with_example(() => {
+    change_standards(standard_day, standard_week)
+    for command in [check_command, overtime_command] {
+      outcome = run_command(command)
+      if standard_day > 8 * 60 {
+        expect outcome == refusal(day_too_long)
+      } else if standard_week > 40 * 60 {
+        expect outcome == refusal(week_too_long)
+      } else {
+        // The example plans 192:30 in five weeks, which is too much for a week under 38:30.
+        expect outcome.exit_code == if standard_week >= 38 * 60 + 30 { 0 } else { 1 }
+      }
+    }
   })
 }
 
@@ -422,8 +448,7 @@ fn expect_clerks_table(people: [Person], standard_day: Int, standard_week: Int, 
 
   with_example(() => {
     change_period("2028-02-20", "2028-03-07")
-    change_file("agreement.json", `day": "8:00`, `day": "` + time_cell(standard_day))
-    change_file("agreement.json", "40:00", time_cell(standard_week))
+    change_standards(standard_day, standard_week)
     write_file("calendar.csv", calendar)
     write_file("staff.csv", staff)
     write_file("hours.csv", hours)
