@@ -27,13 +27,11 @@ labor specialist should confirm these choices before anyone is paid by them.
 6. **Does a run continue from one period into the next?** Here each calendar is checked alone. One
    may end with six workdays and the next start with six, and both are valid. So it is with long
    weeks. The alternative is to supply the end of the last calendar.
-7. **Should limits beyond the law's be refused?** Here they're taken as given, and aren't compared
-   with each other either. A `standard_day` mistyped as 18:00 makes a 14-hour day regular time.
-8. **Should a file that may have been cut short be refused?** Here it's read as it stands. Missing
+7. **Should a file that may have been cut short be refused?** Here it's read as it stands. Missing
    hours count as no work, and a last row that loses its leaving date means that the person stayed.
    Requiring a final newline would catch a cut within a row, but refuse some good files. Only a
    control total would catch one between rows.
-9. **Is the table for a spreadsheet or for a payroll program?** Here ids are printed as they're
+8. **Is the table for a spreadsheet or for a payroll program?** Here ids are printed as they're
    written, apart from formulas, and there's no byte-order mark. So Excel may turn 007 into 7 and
    garble Japanese names. Marking both would suit Excel, but change what a program reads.
 
@@ -49,8 +47,10 @@ labor specialist should confirm these choices before anyone is paid by them.
 6. Someone who works the whole period, and never more than a valid calendar plans, has no overtime.
 7. An invalid calendar never gives anyone less overtime in total than a valid one would. It can give
    less weekly or period overtime, where an earlier pass has already taken that time.
+8. The command never gives an answer from a standard day over 8:00 or a standard week over 40:00.
 
 ## Other rules
+- If both the standard day and the standard week are over their ceilings, the refusal names the day.
 - The period is at most a year. One that starts on February 29 may run to February 28.
 - Weeks are seven days each, counted from the period's first day.
 - Quarters are three months each, counted from the period's first day. If a month has no such day,

@@ -45,7 +45,9 @@ Files are UTF-8, and rows and columns may be in any order. Other columns are ign
 | Staff | `employee,joined,left` | Leave a date blank if it's beyond that end of the period. |
 | Hours | `employee,date,hours` | At most one row for each person and day, of up to 24:00. No row means no work. Put a night shift on the day that it starts. |
 
-The agreement is JSON, as in example/agreement.json, and every field is needed.
+The agreement is JSON, as in example/agreement.json, and every field is needed. The command refuses
+a `standard_day` over 8:00 or a `standard_week` over 40:00. The other limits are taken as given, and
+aren't compared with the law's or with each other. The library takes any standard hours.
 
 | Field | Meaning | Usual in Japan |
 |-|-|-|
@@ -109,6 +111,8 @@ src/workyear.
 and rows that were parsed, stop before the text that's printed, and cover only files that are
 accepted.
 - Each limit, the period and every busy season in the agreement file reach the library unchanged.
+- No calendar is judged, and nobody is settled, by a standard day over 8:00 or a standard week over
+  40:00.
 - No row of the calendar, the staff list or the hours is skipped.
 - Each day of the calendar has the hours of the row for that date.
 - Each row of hours is put on that person's timesheet for that date, and no other time is.

@@ -2,7 +2,7 @@
 import csv
 import json { Json }
 import time { Date }
-import ./hours { Hours }
+import ./hours { Hours, format_minutes }
 import ./workyear/agreement { Agreement, Period }
 import ./workyear/calendar { Calendar }
 import ./workyear/span { Span }
@@ -10,6 +10,10 @@ import ./workyear/timesheet { Timesheet }
 
 // Says what's wrong with a file, and where in it.
 pub data Invalid { message: Text }
+
+// The law's standard hours. An agreement may set shorter ones, but longer ones would hide overtime.
+const max_standard_day = 8 * 60
+const max_standard_week = 40 * 60
 
 type DayHours = Hours where it.minutes <= 24 * 60, "can't be more than 24:00"
 type WeekHours = Hours where it.minutes <= 7 * 24 * 60, "can't be more than 168:00"
@@ -19,8 +23,8 @@ data DateRange { first: Date, last: Date } where first <= last, "can't end befor
 // No limit has a default, so that a calendar is never checked against one that nobody agreed to.
 data AgreementFile {
   period: DateRange,
-  standard_day: DayHours,
-  standard_week: WeekHours,
+  standard_day: Hours,
+  standard_week: Hours,
   max_day: DayHours,
   max_week: WeekHours,
   long_week: WeekHours,
@@ -63,6 +67,10 @@ pub fn read_agreement(text: Str) -> Agreement {
     fail Invalid { message: "{e}" }
   }
 
+  // A `where` would name whichever comes first in the file, and the day has to be named first.
+  check_ceiling("standard_day", file.standard_day, max_standard_day)
+  check_ceiling("standard_week", file.standard_week, max_standard_week)
+
   Agreement {
     period: Period.of(file.period.span())
       else fail Invalid { message: "the period is longer than a year" },
@@ -78,6 +86,12 @@ pub fn read_agreement(text: Str) -> Agreement {
     max_workdays_in_a_row: file.max_workdays_in_a_row,
     max_busy_workdays_in_a_row: file.max_busy_workdays_in_a_row,
     busy_seasons: file.busy_seasons.map(season => season.span()),
+  }
+}
+
+fn check_ceiling(field: Str, hours: Hours, ceiling: Size) {
+  if hours.minutes > ceiling {
+    fail Invalid { message: "\"{field}\": can't be more than {format_minutes(ceiling)}" }
   }
 }
 

@@ -404,8 +404,8 @@ data Person { joined: Day?, left: Day?, worked: [DayMinutes; 17] }
   where not (joined is some(first) and left is some(last) and last < first)
 
 type People = List<Person> where it.size <= 4
-type StandardDay = Int where 7 * 60 <= it <= 9 * 60
-type StandardWeek = Int where 36 * 60 <= it <= 44 * 60
+type StandardDay = Int where 7 * 60 <= it <= 8 * 60
+type StandardWeek = Int where 36 * 60 <= it <= 40 * 60
 
 fn date_cell(day: Int?) -> Text {
   number = day else return ""

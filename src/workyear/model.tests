@@ -1,4 +1,5 @@
 // Compares `settle` with a clerk who files each minute.
+import ./agreement { WeekMinutes }
 import ./calendar { Calendar }
 import ./clerk { Filed, file_each_minute }
 import ./fixtures { days, days_off, usual_calendar }
@@ -82,4 +83,25 @@ test "every spell of employment agrees, for someone who works the same every day
         == file_each_minute(planned, true, joined, worked)
     }
   }
+}
+
+type Spell = List<DayMinutes> where 1 <= it.size <= 11
+
+// The ceilings on standard hours are the command's, and not the library's.
+test "the passes agree for any standard hours" (
+  standard_day: DayMinutes,
+  standard_week: WeekMinutes,
+  joined: Position,
+  worked: Spell,
+) {
+  var planned = List<DayMinutes>()
+  for week in [Week.busy.planned, quiet_week] { planned.extend(week) }
+  planned += [500, 0, 0]
+  var calendar = usual_calendar(planned)
+  calendar.agreement.standard_day = standard_day
+  calendar.agreement.standard_week = standard_week
+
+  is_valid = 7 * planned.sum(minutes => Int(minutes)) <= standard_week * planned.size
+  expect filed_by_library(calendar, joined, worked)
+    == file_each_minute(planned, is_valid, joined, worked, standard_day, standard_week)
 }
