@@ -118,3 +118,14 @@ test "employment is cut to the period" {
   expect agreement.days_employed(none, date("2027-03-31")) is none
   expect agreement.days_employed(date("2027-04-15"), none) is none
 }
+
+// This is Baba in example/, who leaves after the two busy weeks of five.
+test "a leaver whose timesheet is for the whole period is averaged over the days employed" {
+  busy = hours([10, 10, 10, 10, 10, 0, 0])
+  quiet: List<DayMinutes> = [450, 450, 450, 0, 450, 0, 0, 0, 0, 0, 450, 450, 450, 0]
+  calendar = usual_calendar(busy + busy + hours([8, 8, 8, 8, 8, 0, 0]) + quiet)
+  var sheet = Timesheet(calendar.agreement.period)
+  for day, minutes in busy + busy { sheet.record(days(day, day).first_date(), minutes) }
+
+  expect settle(calendar, sheet).by_pass() == (0, 0, 20 * 60)
+}
