@@ -53,8 +53,11 @@ data HoursRow { employee: EmployeeId, date: Date, hours: DayHours }
 
 HoursRow is csv.Csv
 
-// Each employee's timesheet, or none for someone who wasn't employed during the period.
-pub data Staff { sheets: Map<Text, Timesheet?> }
+// The timesheet is for the days employed, or none for someone who wasn't employed during the
+// period.
+pub data Person { joined: Date?, left: Date?, sheet: Timesheet? }
+
+pub data Staff { people: Map<Text, Person> }
 
 pub fn read_agreement(text: Str) -> Agreement {
   claim if succeeds {
@@ -183,33 +186,36 @@ fn read_plan(text: Str, period: Span) -> Timesheet {
 pub fn read_staff(text: Str, agreement: Agreement) -> Staff {
   claim if succeeds { read_every_row<StaffRow>(text) }
   claim if succeeds {
-    every employee, entry in result.sheets { is_listed(agreement, employee, entry?.span) }
+    every employee, person in result.people {
+      is_listed(agreement, employee, person.sheet?.span)
+        and person.sheet?.span == agreement.days_employed(person.joined, person.left)
+    }
   }
 
   claim if succeeds {
-    every csv.Reader.decode<StaffRow>(_, _) returned row { result.sheets.has(row.employee) }
+    every csv.Reader.decode<StaffRow>(_, _) returned row { result.people.has(row.employee) }
   }
 
   claim if succeeds {
-    every _, entry in result.sheets {
-      if entry is some(sheet) {
+    every _, person in result.people {
+      if person.sheet is some(sheet) {
         every minutes in sheet.entries { minutes is none }
       }
     }
   }
 
-  var sheets = Map<Text, Timesheet?>()
+  var people = Map<Text, Person>()
   for_each_row<StaffRow>(text, row => {
-    if sheets.has(row.employee) { fail Invalid { message: "{row.employee} is listed twice" } }
+    if people.has(row.employee) { fail Invalid { message: "{row.employee} is listed twice" } }
     if row.joined is some(joined) and row.left is some(left) and left < joined {
       fail Invalid { message: "{row.employee} left before joining" }
     }
 
-    employed = agreement.days_employed(row.joined, row.left)
-    sheets[row.employee] = employed.map(span => Timesheet(span))
+    sheet = agreement.days_employed(row.joined, row.left).map(span => Timesheet(span))
+    people[row.employee] = Person { joined: row.joined, left: row.left, sheet }
   })
 
-  Staff { sheets }
+  Staff { people }
 }
 
 // A row that was read from the staff list names this employee, and `employed` is the days that
@@ -224,11 +230,11 @@ pub spec fn is_listed(agreement: Agreement, employee: Str, employed: Span?) -> B
 // Work that fits no timesheet is refused and not skipped, since it would go unpaid.
 pub fn Staff.read_hours(edit self, text: Str) {
   claim if succeeds { read_every_row<HoursRow>(text) }
-  claim every employee, entry in @sheets {
-    (old @sheets).get(employee) is some(earlier) and entry?.span == earlier?.span
+  claim every employee, person in @people {
+    (old @people).get(employee) is some(earlier) and has_same_days(person, earlier)
   }
 
-  claim every employee, _ in old @sheets { @sheets.has(employee) }
+  claim every employee, _ in old @people { @people.has(employee) }
 
   // Every row is recorded for its employee and date, and nothing else changes.
   claim if succeeds {
@@ -247,14 +253,15 @@ pub fn Staff.read_hours(edit self, text: Str) {
   }
 
   for_each_row<HoursRow>(text, row => {
-    invariant every employee, entry in @sheets {
-      (old @sheets).get(employee) is some(earlier) and entry?.span == earlier?.span
+    invariant every employee, person in @people {
+      (old @people).get(employee) is some(earlier) and has_same_days(person, earlier)
     }
 
     HoursRow { employee, date, hours } = row
-    edit entry = @sheets.get(employee)
+    edit person = @people.get(employee)
       else fail Invalid { message: "{employee} isn't on the staff list" }
-    edit sheet = entry else fail Invalid { message: "{employee} wasn't employed during the period" }
+    edit sheet = person.sheet
+      else fail Invalid { message: "{employee} wasn't employed during the period" }
     sheet.record(date, hours.minutes) catch e {
       fail Invalid {
         message: match e {
@@ -266,8 +273,15 @@ pub fn Staff.read_hours(edit self, text: Str) {
   })
 }
 
+spec fn has_same_days(person: Person, other: Person) -> Bool {
+  person.joined == other.joined
+    and person.left == other.left
+    and person.sheet?.span == other.sheet?.span
+}
+
 pub spec fn Staff.recorded(self, employee: Str, day: Int) -> Int? {
-  if @sheets.get(employee) is some(some(sheet))
+  if @people.get(employee) is some(person)
+      and person.sheet is some(sheet)
       and sheet.entries.get(day - sheet.span.first) is some(some(minutes)) {
     minutes
   } else {

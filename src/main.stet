@@ -99,7 +99,7 @@ fn report_overtime(options: Overtime) -> Outcome {
   // Nobody who was employed is left out.
   claim if succeeds {
     any input.Staff.read_hours(staff, _) returned _ {
-      every employee, entry in staff.sheets { entry is none or is_reported(employee) }
+      every employee, person in staff.people { person.sheet is none or is_reported(employee) }
     }
   }
 
@@ -109,13 +109,22 @@ fn report_overtime(options: Overtime) -> Outcome {
 
   layout: report.Layout = if options.detail { :detail } else { :totals }
   var output = "{layout.header}\n"
-  for employee, entry in staff.sheets {
-    invariant every id, listed in staff.sheets {
-      _rest.has(id) or listed is none or is_reported(id)
+  for employee, person in staff.people {
+    invariant every id, listed in staff.people {
+      _rest.has(id) or listed.sheet is none or is_reported(id)
     }
 
-    if entry is some(sheet) {
-      output.add(layout.rows(employee, overtime.settle(calendar, sheet)))
+    if person.sheet is some(sheet) {
+      statement = overtime.settle(
+        calendar,
+        sheet,
+        joined: person.joined,
+        left: person.left,
+      ) catch _ {
+        panic("the staff list and the hours were checked as they were read")
+      }
+
+      output.add(layout.rows(employee, statement))
     }
   }
 
@@ -132,7 +141,7 @@ fn report_overtime(options: Overtime) -> Outcome {
 // This is the employee's timesheet, just as the hours file left it.
 spec fn is_filled_sheet(employee: Str, sheet: Timesheet) -> Bool {
   any input.Staff.read_hours(staff, _) returned _ {
-    staff.sheets.get(employee) is some(some(filled)) and filled == sheet
+    staff.people.get(employee) is some(person) and person.sheet == sheet
   }
 }
 

@@ -12,7 +12,7 @@ fn leavers_overtime(calendar: Calendar, left: Date, worked: [(Date, DayMinutes)]
   employed = calendar.agreement.days_employed(joined: none, left: left) else fail NotEmployed {}
   var sheet = Timesheet(employed)
   for (day, minutes) in worked { sheet.record(day, minutes) }
-  overtime.settle(calendar, sheet).overtime()
+  overtime.settle(calendar, sheet, joined: none, left: left).overtime()
 }
 
 test "a leaver's two long days are averaged over two days" {

@@ -1,9 +1,10 @@
 // Compares `settle` with a clerk who files each minute.
+import time { Date }
 import ./agreement { WeekMinutes }
 import ./calendar { Calendar }
 import ./clerk { Filed, file_each_minute }
-import ./fixtures { days, days_off, usual_calendar }
-import ./overtime
+import ./fixtures { days, days_off, hours, usual_calendar }
+import ./overtime { SettleError, Statement }
 import ./timesheet { DayMinutes, Timesheet }
 
 fn filed_by_library(calendar: Calendar, joined: Int, worked: [DayMinutes]) -> Filed {
@@ -12,7 +13,10 @@ fn filed_by_library(calendar: Calendar, joined: Int, worked: [DayMinutes]) -> Fi
     sheet.record(days(joined + index, joined + index).first_date(), minutes)
   }
 
-  statement = overtime.settle(calendar, sheet)
+  filed_in(overtime.settle(calendar, sheet, sheet.span.first_date(), sheet.span.last_date()))
+}
+
+fn filed_in(statement: Statement) -> Filed {
   Filed {
     regular: statement.regular(),
     daily: statement.daily_overtime(),
@@ -104,4 +108,69 @@ test "the passes agree for any standard hours" (
   is_valid = 7 * planned.sum(minutes => Int(minutes)) <= standard_week * planned.size
   expect filed_by_library(calendar, joined, worked)
     == file_each_minute(planned, is_valid, joined, worked, standard_day, standard_week)
+}
+
+// Days are numbered from the start of a period of nine.
+type Day = Int where -2 <= it <= 10
+
+fn date_of(day: Int) -> Date { days(day, day).first_date() }
+
+// `records` has an item for each day of the timesheet, which starts on the day `first`.
+fn expect_settled_or_refused(joined: Int?, left: Int?, first: Int, records: [DayMinutes?]) {
+  calendar = usual_calendar(hours([10, 10, 10, 10, 0, 0, 0, 9, 0]))
+  employed =
+    List.filled_by(9, day => day).filter(day => (joined else day) <= day <= (left else day))
+  var sheet = Timesheet(days(first, first + records.size - 1)), strays = List<Int>()
+  for index, record in records {
+    minutes = record else continue
+    sheet.record(date_of(first + index), minutes)
+    if not employed.has(first + index) { strays.push(first + index) }
+  }
+
+  (from, to) = (joined.map(date_of), left.map(date_of))
+  if joined is some(start) and left is some(end) and end < start {
+    expect overtime.settle(calendar, sheet, from, to) fails SettleError.left_before_joining
+  } else if employed.is_empty() {
+    expect overtime.settle(calendar, sheet, from, to) fails SettleError.not_employed
+  } else if strays.first() is some(stray) {
+    expect overtime.settle(calendar, sheet, from, to) fails SettleError.work_outside(date_of(stray))
+  } else {
+    worked = employed.map(day => (records.get(day - first) else none) else DayMinutes(0))
+    statement = overtime.settle(calendar, sheet, from, to)
+    expect statement.period.span == days(employed[0], employed[employed.size - 1])
+    expect filed_in(statement) == file_each_minute(calendar.planned, true, employed[0], worked)
+  }
+}
+
+type Records = List<DayMinutes?> where 1 <= it.size <= 13
+
+test "any timesheet is settled over the days employed, or refused with the reason" (
+  joined: Day?,
+  left: Day?,
+  first: Day,
+  records: Records,
+) {
+  expect_settled_or_refused(joined, left, first, records)
+}
+
+test "every pair of dates is settled or refused, whatever days the timesheet spans" {
+  choices: List<Int?> = [none] + List.filled_by(13, index => some(index - 2))
+  (first, last) = each((0, 8), (-2, 10), (3, 5), (-2, 4), (10, 10))
+  for joined in choices {
+    for left in choices {
+      // They work on all their days that the timesheet has, and then on each other day in turn.
+      var records: List<DayMinutes?> = []
+      for day in first..=last {
+        is_employed = 0 <= day <= 8 and (joined else day) <= day <= (left else day)
+        records.push(if is_employed { 610 } else { none })
+      }
+
+      expect_settled_or_refused(joined, left, first, records)
+      for index in 0..records.size {
+        var with_stray = copy records
+        with_stray[index] = 1
+        expect_settled_or_refused(joined, left, first, with_stray)
+      }
+    }
+  }
 }

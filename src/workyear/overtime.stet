@@ -2,6 +2,7 @@
 // regular time that the one before it left, so it can't count a minute again.
 pub module
 
+import time { Date }
 import ./calendar { Calendar }
 import ./guarantees
 import ./span { Span }
@@ -40,12 +41,22 @@ pub fn Statement.overtime(self) -> Int {
   @daily_overtime() + @weekly_overtime() + @period_overtime()
 }
 
+// Why someone can't be settled.
+pub type SettleError =
+  | left_before_joining
+  | not_employed        // on any day of the period
+  | work_outside(Date)  // the first date that has a record, but isn't one of the days employed
+
 // Finds the overtime in one employee's timesheet, whose span has to be the days of the period on
 // which they were employed (see `Agreement.days_employed`). If the calendar isn't valid, its long
 // days and weeks count for nothing, and the standard hours apply throughout.
-pub fn settle(calendar: Calendar, sheet: Timesheet) -> Statement {
+pub fn settle(calendar: Calendar, sheet: Timesheet, joined: Date?, left: Date?) -> Statement
+    fails SettleError {
   require calendar.agreement.period.covers(sheet.span)
-  claim guarantees.is_statement(calendar, sheet, result)
+  claim if succeeds { guarantees.is_statement(calendar, sheet, result) }
+  claim if succeeds {
+    result.period.span == calendar.agreement.days_employed(joined, left)
+  }
 
   is_valid = calendar.is_valid()
   days = tally_days(calendar, is_valid, sheet)

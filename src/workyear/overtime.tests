@@ -11,7 +11,7 @@ fn settled(planned: [DayMinutes], worked: [DayMinutes], joined: Int = 0) -> Stat
     sheet.record(days(joined + index, joined + index).first_date(), minutes)
   }
 
-  settle(usual_calendar(planned), sheet)
+  settle(usual_calendar(planned), sheet, sheet.span.first_date(), sheet.span.last_date())
 }
 
 // Returns the minutes of daily, weekly and period overtime.
@@ -127,5 +127,6 @@ test "a leaver whose timesheet is for the whole period is averaged over the days
   var sheet = Timesheet(calendar.agreement.period)
   for day, minutes in busy + busy { sheet.record(days(day, day).first_date(), minutes) }
 
-  expect settle(calendar, sheet).by_pass() == (0, 0, 20 * 60)
+  statement = settle(calendar, sheet, joined: date("2024-10-01"), left: date("2027-04-14"))
+  expect statement.by_pass() == (0, 0, 20 * 60)
 }
