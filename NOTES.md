@@ -40,7 +40,8 @@ labor specialist should confirm these choices before anyone is paid by them.
    lost: regular time and the three kinds of overtime add up to the time worked.
 2. Hours within a valid planned long day aren't daily overtime, and hours within a valid planned long
    week aren't weekly overtime.
-3. Someone who joins late or leaves early is averaged over only the days they were employed.
+3. Through the library as through the command, a person is averaged over just the days from their
+   joining date to their leaving date.
 4. Nobody's regular time is more than the agreement allows in a day, in a week or on average,
    whatever the calendar says.
 5. A calendar is valid exactly when it keeps every limit of the agreement.
@@ -57,6 +58,9 @@ labor specialist should confirm these choices before anyone is paid by them.
   the quarter starts on the first of the next. A long week belongs to the quarter that it starts in.
 - A prorated limit is rounded down to a whole minute, which favors the employee.
 - Joining and leaving dates are both days of employment.
+- A record for a day when someone wasn't employed is refused even if it's 0:00, by the library as by
+  the command.
+- If `settle` has several reasons to fail, it gives the first in the order that README.md lists them.
 - Working less than planned on one day never cancels another day's daily overtime, nor one week
   another's weekly overtime. Nobody owes time back.
 - Someone on the staff list who wasn't employed during the period gets no row.

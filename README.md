@@ -63,19 +63,18 @@ aren't compared with the law's or with each other. The library takes any standar
 ## The library
 It's in src/workyear, does no input or output, and counts in minutes. Record each day's plan in a
 `Timesheet` for the `Agreement`'s period, and make a `Calendar(agreement, plan)`. Its `breaches()`
-lists what it breaks. Then call `overtime.settle` for each person, which returns a `Statement` with
-a tally for every day, every week and the period. A person's timesheet has to span just their
-`days_employed`. One for the whole period would average a leaver over days when they weren't there.
+lists what it breaks. Then call `overtime.settle` with each person's timesheet and their joining and
+leaving dates, either of which may be `none`. It finds the days employed, whatever days the
+timesheet spans, and returns a `Statement` with a tally for each of them, each week and the period.
+Or it fails with a `SettleError`, which is `left_before_joining`, `not_employed` in the period, or
+`work_outside` the days employed, with the first such date.
 
 To use it in another project, run `stet add THIS_FOLDER/src/workyear plant/overtime` there. Then
 import `plant/overtime`, and its other modules as in `import plant/overtime/calendar { Calendar }`.
 
 ```stet
-data NotEmployed {}
-
 fn leavers_overtime(calendar: Calendar, left: Date, worked: [(Date, DayMinutes)]) -> Int {
-  employed = calendar.agreement.days_employed(joined: none, left: left) else fail NotEmployed {}
-  var sheet = Timesheet(employed)
+  var sheet = Timesheet(calendar.agreement.period)
   for (day, minutes) in worked { sheet.record(day, minutes) }
   overtime.settle(calendar, sheet, joined: none, left: left).overtime()
 }
@@ -98,14 +97,15 @@ src/workyear.
   time on the timesheet.
 - Hours within a valid calendar's plan for a day aren't daily overtime, and those within its plan
   for the days of a week that the person was employed aren't weekly overtime.
-- The period pass averages over just the days of the timesheet, and `days_employed` gives exactly
-  the period's days from joining to leaving. If you call the library, joining the two is up to you.
+- A person is averaged over exactly the period's days from their joining date to their leaving date.
+  `settle` fails just when there are no such days, or the timesheet has a record for some other day.
+  Which `SettleError` it gives is only tested.
 - Whatever the calendar says, a day's or a week's regular time is at most the agreement's maximum,
   or its standard if that's longer. Regular time never averages more than the standard week.
 - Someone who's employed for the whole period, and on no day works more than a valid calendar plans,
   has no overtime.
-- For the same timesheet, an invalid calendar never gives less overtime in total than any other
-  calendar with the same period and standard hours.
+- For the same timesheet and dates, an invalid calendar never gives less overtime in total than any
+  other calendar with the same period and standard hours.
 
 **Of the command.** The claims are in src/input.stet and src/main.stet. They start from the fields
 and rows that were parsed, stop before the text that's printed, and cover only files that are
@@ -130,5 +130,4 @@ accepted.
 - The words and figures of the reports, `--detail` and the exit codes, by examples. One has a whole
   year of breaches, and a script runs a whole year for 4,000 people.
 
-Indexes, ranges and sums that aren't proved safe are checked at run time, as is the rule that a
-timesheet lies within the period.
+Indexes, ranges and sums that aren't proved safe are checked at run time.

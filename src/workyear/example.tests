@@ -3,14 +3,11 @@ import time { Date }
 import ./calendar { Calendar }
 import ./clerk { file_each_minute }
 import ./fixtures { date, days, days_off, hours, usual_calendar }
-import ./overtime
+import ./overtime { SettleError }
 import ./timesheet { DayMinutes, Timesheet }
 
-data NotEmployed {}
-
 fn leavers_overtime(calendar: Calendar, left: Date, worked: [(Date, DayMinutes)]) -> Int {
-  employed = calendar.agreement.days_employed(joined: none, left: left) else fail NotEmployed {}
-  var sheet = Timesheet(employed)
+  var sheet = Timesheet(calendar.agreement.period)
   for (day, minutes) in worked { sheet.record(day, minutes) }
   overtime.settle(calendar, sheet, joined: none, left: left).overtime()
 }
@@ -24,7 +21,7 @@ test "a leaver's two long days are averaged over two days" {
 test "a leaving date in the wrong year isn't taken to mean no overtime" {
   calendar = usual_calendar(hours([10, 10, 10, 10, 0, 0, 0]))
   worked: List<(Date, DayMinutes)> = [(date("2027-04-01"), 600), (date("2027-04-02"), 600)]
-  expect leavers_overtime(calendar, date("2026-04-02"), worked) fails NotEmployed {}
+  expect leavers_overtime(calendar, date("2026-04-02"), worked) fails SettleError.not_employed
 }
 
 // Days are numbered from the start of a period of one week.

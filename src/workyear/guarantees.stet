@@ -1,6 +1,7 @@
 // What each overtime pass has to find, and the rules that follow from that. `settle` claims
-// `is_statement` of its result, so each rule below holds for all that it returns. Nothing here
-// runs. The definitions are kept apart from overtime.stet so that one slip can't change both.
+// `is_statement` of its result, and that the period's tally spans the days employed, so each rule
+// below holds for all that it returns. Nothing here runs. The definitions are kept apart from
+// overtime.stet so that one slip can't change both.
 import ./agreement { Agreement }
 import ./calendar { Calendar }
 import ./overtime { Statement, Tally }
@@ -21,6 +22,8 @@ pub proof fn every_minute_is_counted_once(
       + statement.weekly_overtime()
       + statement.period_overtime()
   claim statement.overtime() == statement.worked() - statement.regular()
+
+  all_work_is_tallied(sheet, statement.period.span, statement.days)
 
   // Both passes split their time in two, and hand on only the regular part.
   minutes_are_regular_or_overtime(statement.days)
@@ -60,7 +63,7 @@ pub proof fn average_is_over_the_days_employed(
 ) {
   require is_statement(calendar, sheet, statement)
 
-  spec allowed = calendar.agreement.standard_week * sheet.entries.size
+  spec allowed = calendar.agreement.standard_week * statement.period.span.size()
   claim 7 * statement.regular() <= allowed
   claim if statement.period_overtime() > 0 { 7 * (statement.regular() + 1) > allowed }
 }
@@ -84,7 +87,7 @@ pub proof fn no_calendar_hides_overtime(
   prove every week in statement.weeks {
     week.limit <= max(agreement.standard_week, agreement.max_week)
   } by {
-    week_limit_is_allowed(calendar, sheet.span, statement.days, week)
+    week_limit_is_allowed(calendar, statement.period.span, statement.days, week)
   }
 }
 
@@ -95,8 +98,11 @@ pub proof fn keeping_to_a_valid_calendar_is_never_overtime(
 ) {
   require is_statement(calendar, sheet, statement),
     keeps_agreement(calendar.agreement, calendar.planned)
-  require sheet.span == calendar.agreement.period
-  require every index, entry in sheet.entries { (entry else 0) <= calendar.planned[index] }
+  require statement.period.span == calendar.agreement.period
+  require every index, planned in calendar.planned {
+    worked_on(sheet, calendar.agreement.period.first + index) <= planned
+  }
+
   claim statement.overtime() == 0
 
   spec period = calendar.agreement.period
@@ -125,14 +131,15 @@ pub proof fn an_invalid_calendar_never_gives_less_overtime(
     invalid.agreement.standard_day == other.agreement.standard_day,
     invalid.agreement.standard_week == other.agreement.standard_week
   require is_statement(invalid, sheet, under_invalid), is_statement(other, sheet, under_other)
+  require under_invalid.period.span == under_other.period.span
   claim under_invalid.overtime() >= under_other.overtime()
 
-  spec period = invalid.agreement.period
-  weeks_are_the_calendars(invalid, false, sheet.span, under_invalid.days, under_invalid.weeks)
+  spec employed = under_invalid.period.span
+  weeks_are_the_calendars(invalid, false, employed, under_invalid.days, under_invalid.weeks)
   weeks_are_the_calendars(
     other,
     keeps_agreement(other.agreement, other.planned),
-    sheet.span,
+    employed,
     under_other.days,
     under_other.weeks,
   )
@@ -147,16 +154,16 @@ pub proof fn an_invalid_calendar_never_gives_less_overtime(
   } by {
     prove week.span == under_other.weeks[index].span
     regular_time_is_no_more(
-      part(under_invalid.days, sheet.span, week.span),
-      part(under_other.days, sheet.span, week.span),
+      part(under_invalid.days, employed, week.span),
+      part(under_other.days, employed, week.span),
     )
   }
 
   regular_time_is_no_more(under_invalid.weeks, under_other.weeks)
 
   // The same time was worked, and all of it that isn't regular is overtime.
-  prove under_invalid.days.sum(day => day.minutes) == sheet.entries.sum(entry => entry else 0)
-  prove under_other.days.sum(day => day.minutes) == sheet.entries.sum(entry => entry else 0)
+  all_work_is_tallied(sheet, employed, under_invalid.days)
+  all_work_is_tallied(sheet, employed, under_other.days)
   minutes_are_regular_or_overtime(under_invalid.days)
   minutes_are_regular_or_overtime(under_invalid.weeks)
   minutes_are_regular_or_overtime(under_other.days)
@@ -165,11 +172,20 @@ pub proof fn an_invalid_calendar_never_gives_less_overtime(
 
 pub spec fn is_statement(calendar: Calendar, sheet: Timesheet, statement: Statement) -> Bool {
   is_valid = keeps_agreement(calendar.agreement, calendar.planned)
-  calendar.agreement.period.covers(sheet.span)
-    and is_daily_pass(calendar, is_valid, sheet, statement.days)
-    and is_weekly_pass(calendar, is_valid, sheet.span, statement.days, statement.weeks)
+  employed = statement.period.span
+  calendar.agreement.period.covers(employed)
+    and is_all_within(sheet, employed)
+    and is_daily_pass(calendar, is_valid, employed, sheet, statement.days)
+    and is_weekly_pass(calendar, is_valid, employed, statement.days, statement.weeks)
     and statement.weeks.sum(week => week.minutes) == statement.days.sum(day => day.regular())
-    and is_period_pass(calendar.agreement, sheet.span, statement.weeks, statement.period)
+    and is_period_pass(calendar.agreement, employed, statement.weeks, statement.period)
+}
+
+// Every record on the timesheet is for one of these days.
+pub spec fn is_all_within(sheet: Timesheet, days: Span) -> Bool {
+  every index, entry in sheet.entries {
+    entry is none or days.first <= sheet.span.first + index <= days.last
+  }
 }
 
 // Each day of employment has a tally of all that was worked on it. Its limit is the standard day,
@@ -177,15 +193,16 @@ pub spec fn is_statement(calendar: Calendar, sheet: Timesheet, statement: Statem
 pub spec fn is_daily_pass(
   calendar: Calendar,
   is_valid: Bool,
+  employed: Span,
   sheet: Timesheet,
   days: [Tally],
 ) -> Bool {
-  days.size == sheet.entries.size and every index in 0..days.size {
-    day = sheet.span.first + index
+  days.size == employed.last - employed.first + 1 and every index in 0..days.size {
+    day = employed.first + index
     standard = calendar.agreement.standard_day
     days[index].span.first == day
       and days[index].span.last == day
-      and days[index].minutes == (sheet.entries[index] else 0)
+      and days[index].minutes == worked_on(sheet, day)
       and days[index].limit
         == if is_valid and planned_on(calendar, day) > standard {
           planned_on(calendar, day)
@@ -251,6 +268,10 @@ pub spec fn are_consecutive(tallies: [Tally], start: Int, end: Int) -> Bool {
     }
 }
 
+spec fn worked_on(sheet: Timesheet, day: Int) -> Int {
+  if sheet.entries.get(day - sheet.span.first) is some(some(minutes)) { minutes } else { 0 }
+}
+
 spec fn planned_on(calendar: Calendar, day: Int) -> Int {
   calendar.planned.get(day - calendar.agreement.period.first) else 0
 }
@@ -264,6 +285,29 @@ spec fn part<T: Exact>(items: [T], whole: Span, span: Span) -> [T] {
   start = span.first - whole.first
   end = span.last + 1 - whole.first
   if 0 <= start <= end <= items.size { items[start..end] } else { [] }
+}
+
+proof fn all_work_is_tallied(sheet: Timesheet, employed: Span, days: [Tally]) {
+  require is_all_within(sheet, employed), days.size == employed.size()
+  require every index, day in days { day.minutes == worked_on(sheet, employed.first + index) }
+  claim days.sum(day => day.minutes) == sheet.entries.sum(entry => entry else 0)
+
+  work_is_tallied_before(sheet, employed, days, max(employed.last, sheet.span.last) + 1)
+}
+
+// The tallies and the timesheet have the same total for the days before `end`.
+proof fn work_is_tallied_before(sheet: Timesheet, employed: Span, days: [Tally], end: Int) {
+  require is_all_within(sheet, employed), days.size == employed.size()
+  require every index, day in days { day.minutes == worked_on(sheet, employed.first + index) }
+  decreases end - min(employed.first, sheet.span.first)
+  claim days[..min(max(end - employed.first, 0), days.size)].sum(day => day.minutes)
+    == sheet.entries[..min(max(end - sheet.span.first, 0), sheet.entries.size)].sum(
+      entry => entry else 0
+    )
+
+  if end > min(employed.first, sheet.span.first) {
+    work_is_tallied_before(sheet, employed, days, end - 1)
+  }
 }
 
 proof fn minutes_are_regular_or_overtime(tallies: [Tally]) {

@@ -47,37 +47,42 @@ pub type SettleError =
   | not_employed        // on any day of the period
   | work_outside(Date)  // the first date that has a record, but isn't one of the days employed
 
-// Finds the overtime in one employee's timesheet, whose span has to be the days of the period on
-// which they were employed (see `Agreement.days_employed`). If the calendar isn't valid, its long
-// days and weeks count for nothing, and the standard hours apply throughout.
-pub fn settle(calendar: Calendar, sheet: Timesheet, joined: Date?, left: Date?) -> Statement
-    fails SettleError {
-  require calendar.agreement.period.covers(sheet.span)
+// Finds one employee's overtime, averaged over the days of the period from `joined` to `left`. Both
+// are days of employment, and none means a date beyond that end of the period. The timesheet may
+// have any span, and a day with no record had no work. If the calendar isn't valid, its long days
+// and weeks count for nothing, and the standard hours apply throughout.
+pub fn settle(calendar: Calendar, sheet: Timesheet, joined: Date?, left: Date?) -> Statement {
+  spec days_employed = calendar.agreement.days_employed(joined, left)
+  claim succeeds == (days_employed is some(span) and guarantees.is_all_within(sheet, span))
+  claim if succeeds { result.period.span == days_employed }
   claim if succeeds { guarantees.is_statement(calendar, sheet, result) }
-  claim if succeeds {
-    result.period.span == calendar.agreement.days_employed(joined, left)
+
+  if joined is some(first) and left is some(last) and last < first {
+    fail SettleError.left_before_joining
   }
 
+  employed = calendar.agreement.days_employed(joined, left) else fail SettleError.not_employed
+  if sheet.first_recorded_outside(employed) is some(date) { fail SettleError.work_outside(date) }
+
   is_valid = calendar.is_valid()
-  days = tally_days(calendar, is_valid, sheet)
-  weeks = tally_weeks(calendar, is_valid, sheet.span, days)
+  days = tally_days(calendar, is_valid, employed, sheet)
+  weeks = tally_weeks(calendar, is_valid, employed, days)
   period = Tally {
-    span: sheet.span,
+    span: employed,
     minutes: weeks.sum(week => week.regular()),
-    limit: calendar.agreement.standard_minutes(sheet.span),
+    limit: calendar.agreement.standard_minutes(employed),
   }
 
   Statement { days, weeks, period }
 }
 
-fn tally_days(calendar: Calendar, is_valid: Bool, sheet: Timesheet) -> List<Tally> {
-  claim guarantees.is_daily_pass(calendar, is_valid, sheet, result)
+fn tally_days(calendar: Calendar, is_valid: Bool, employed: Span, sheet: Timesheet) -> List<Tally> {
+  claim guarantees.is_daily_pass(calendar, is_valid, employed, sheet, result)
 
-  planned = calendar.plan_for(sheet.span)
-  worked = sheet.minutes()
-  List.filled_by(worked.size, index => Tally {
-    span: Span.of_day(sheet.span.first + index),
-    minutes: worked[index],
+  planned = calendar.plan_for(employed)
+  List.filled_by(employed.size(), index => Tally {
+    span: Span.of_day(employed.first + index),
+    minutes: sheet.minutes_on(employed.first + index),
     limit: limit_for(calendar.agreement.standard_day, planned[index], is_valid),
   })
 }

@@ -1,7 +1,7 @@
 // The minutes for each day of a span, whether they're planned or worked.
 pub module
 
-import time { Date }
+import time { Date, DayNumber }
 import ./span { Span }
 
 pub type DayMinutes = Int where 0 <= it <= 24 * 60
@@ -32,6 +32,23 @@ pub fn Timesheet.record(edit self, date: Date, minutes: DayMinutes) {
 
 // Returns each day's minutes, with 0 for a day that has no record.
 pub fn Timesheet.minutes(self) -> List<DayMinutes> { @entries.map(entry => entry else 0) }
+
+// Returns 0 for a day that has no record, whether or not it's in the span.
+pub fn Timesheet.minutes_on(self, day: DayNumber) -> DayMinutes {
+  if @span.has(day) { @entries[day - @span.first] else 0 } else { 0 }
+}
+
+pub fn Timesheet.first_recorded_outside(self, days: Span) -> Date? {
+  claim (result is none)
+    == every index, entry in @entries { entry is none or days.has(@span.first + index) }
+
+  for index, entry in @entries {
+    day = @span.first + index
+    if entry is not none and not days.has(day) { return Date.from_day_number(day) }
+  }
+
+  none
+}
 
 pub fn Timesheet.first_unrecorded(self) -> Date? {
   index = try @entries.find_where(entry => entry is none)
