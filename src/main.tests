@@ -1,9 +1,11 @@
 // These tests run the real main on a simulated machine, which starts with the files in example/.
+import csv
 import server/scenarios {
   CommandResult, read_file, read_file_bytes, run_command, start_command, write_file,
 }
+import ./hours { Hours }
 import ./workyear/agreement { WeekMinutes }
-import ./workyear/clerk { file_each_minute }
+import ./workyear/clerk { Filed, add_up, file_by_day }
 import ./workyear/fixtures { date }
 import ./workyear/timesheet { DayMinutes }
 
@@ -45,6 +47,25 @@ fn change_period(first: Str, last: Str) {
 fn change_standards(day: Int, week: Int) {
   change_file("agreement.json", `day": "8:00`, `day": "` + time_cell(day))
   change_file("agreement.json", `week": "40:00`, `week": "` + time_cell(week))
+}
+
+// Writes a period that starts on the example's first day, and has no busy season. `planned` and
+// `worked` have a word for each day, and - means that the day has no row.
+fn write_one_person(staff_row: Str, planned: Str, worked: Str) {
+  plan = planned.words().list()
+  dates = date("2027-04-05").through(date("2027-05-09"))[..plan.size]
+  var calendar = "date,hours\n", hours = "employee,date,hours\n"
+  for day, work in worked.words().list() {
+    calendar.add("{dates[day]},{plan[day]}\n")
+    if work != "-" { hours.add("{staff_row.cut(',').0},{dates[day]},{work}\n") }
+  }
+
+  change_file("agreement.json", `[{ "first": "2027-04-05", "last": "2027-04-18" }]`, "[]")
+  change_file("agreement.json", `"max_workdays": 26`, `"max_workdays": 12`)
+  change_period("2027-04-05", "{dates[plan.size - 1]}")
+  write_file("calendar.csv", calendar)
+  write_file("staff.csv", "employee,joined,left\n{staff_row}\n")
+  write_file("hours.csv", hours)
 }
 
 fn refusal(message: Str) -> CommandResult {
@@ -292,6 +313,79 @@ test "the detail lists even one minute of overtime" with scenarios {
   })
 }
 
+test "the detail is printed under an invalid calendar too" with scenarios {
+  with_example(() => {
+    write_one_person(
+      "Doi,,",
+      planned: "10:01 10 10 10 10 0 0 5:59 6 6 6 6 0 0",
+      worked: "10 8 8 8 8 4 - 6 6 6 6 6 - -",
+    )
+    outcome = run_command("{overtime_command} --detail")
+    expect outcome.exit_code == 1
+    expect outcome.stdout == """
+      employee,first,last,pass,counted,limit,overtime
+      Doi,2027-04-05,2027-04-05,daily,10:00,8:00,2:00
+      Doi,2027-04-05,2027-04-11,weekly,44:00,40:00,4:00
+
+      """
+  })
+}
+
+test "the detail lists weeks of fewer than seven days" with scenarios {
+  with_example(() => {
+    write_one_person(
+      "Endo,2027-04-06,",
+      planned: "8 8 8 8 8 0 0 8 8 0",
+      worked: "- 8 8 8 8 8 3 8 8 4",
+    )
+    outcome = run_command("{overtime_command} --detail")
+    expect outcome.exit_code == 0
+    expect outcome.stdout == """
+      employee,first,last,pass,counted,limit,overtime
+      Endo,2027-04-06,2027-04-11,weekly,43:00,40:00,3:00
+      Endo,2027-04-12,2027-04-14,weekly,20:00,17:08,2:52
+      Endo,2027-04-06,2027-04-14,period,57:08,51:25,5:43
+
+      """
+  })
+}
+
+test "the detail lists the period for someone with weekly but no daily overtime" with scenarios {
+  with_example(() => {
+    write_one_person(
+      "Fujii,,",
+      planned: "10 10 10 10 10 0 0 6 6 6 6 6 0 0",
+      worked: "10 10 10 10 10 3 - 7 7 7 7 7 - -",
+    )
+    outcome = run_command("{overtime_command} --detail")
+    expect outcome.exit_code == 0
+    expect outcome.stdout == """
+      employee,first,last,pass,counted,limit,overtime
+      Fujii,2027-04-05,2027-04-11,weekly,53:00,50:00,3:00
+      Fujii,2027-04-05,2027-04-18,period,85:00,80:00,5:00
+
+      """
+  })
+}
+
+test "standard hours that are shorter than the ceilings are used" with scenarios {
+  with_example(() => {
+    change_standards(7 * 60 + 45, 38 * 60 + 45)
+    write_one_person(
+      "Goto,,",
+      planned: "9 9 9 9 9 0 0 6:30 6:30 6:30 6:30 6:30 0 0",
+      worked: "9 9 9 9 9 - - 8 6:30 6:30 6:30 6:30 - -",
+    )
+    outcome = run_command(overtime_command)
+    expect outcome.exit_code == 0
+    expect outcome.stdout == """
+      employee,first,last,worked,regular,daily,weekly,period,overtime
+      Goto,2027-04-05,2027-04-18,79:00,77:30,0:15,0:00,1:15,1:30
+
+      """
+  })
+}
+
 test "overtime under an invalid calendar comes with a warning" with scenarios {
   with_example(() => {
     change_file("calendar.csv", "04-05,10:00", "04-05,10:01")
@@ -416,7 +510,52 @@ fn time_cell(minutes: Int) -> Text { "{minutes / 60}:{(minutes % 60).zero_pad(2)
 
 fn Person.is_employed(self, day: Int) -> Bool { (@joined else day) <= day <= (@left else day) }
 
-// Runs the command on these people's files, and compares all that it prints with the clerk's table.
+// Returns the clerk's rows for `--detail`. `days` starts on the day `joined`.
+fn clerks_detail(employee: Str, joined: Int, days: [Filed]) -> Text {
+  var rows = ""
+  for (pass, size) in [("daily", 1), ("weekly", 7), ("period", 17)] {
+    for start in 0..17 by size {
+      (first, last) = (max(start, joined), min(start + size, joined + days.size) - 1)
+      if last < first { continue }
+
+      // A pass's limit is the time that it left for the later ones.
+      filed = add_up(days[first - joined..last + 1 - joined])
+      (limit, extra) = match pass {
+        "daily" => (filed.regular + filed.period + filed.weekly, filed.daily)
+        "weekly" => (filed.regular + filed.period, filed.weekly)
+        else => (filed.regular, filed.period)
+      }
+
+      if extra == 0 { continue }
+      times = [limit + extra, limit, extra].map(time_cell).join(",")
+      rows.add("{employee},{date_cell(first)},{date_cell(last)},{pass},{times}\n")
+    }
+  }
+
+  rows
+}
+
+fn minutes_in(cell: Str) -> Int { (Hours.read(cell) else panic("the cell is a time")).minutes }
+
+// Goes by the two printed tables alone, as the office would.
+fn expect_detail_to_add_up(totals: Str, detail: Str) {
+  var listed = Map<(Text, Text), Int>()
+  for row in csv.rows(detail, ',')[1..] {
+    expect minutes_in(row[6]) > 0
+    listed.get_or_insert((row[0], row[3]), 0) += minutes_in(row[6])
+  }
+
+  for row in csv.rows(totals, ',')[1..] {
+    for (pass, column) in [("daily", 5), ("weekly", 6), ("period", 7)] {
+      expect (listed.swap_remove((row[0], pass)) else 0) == minutes_in(row[column])
+    }
+  }
+
+  expect listed.is_empty()
+}
+
+// Runs the command on these people's files, with and without `--detail`, and compares all that it
+// prints with the clerk's tables.
 fn expect_clerks_table(people: [Person], standard_day: Int, standard_week: Int, is_valid: Bool) {
   var planned: List<DayMinutes> = [
     600, 600, 600, 600, 600, 0, 0, 420, 420, 0, 420, 420, 0, 0, 450, 0, 0,
@@ -435,12 +574,16 @@ fn expect_clerks_table(people: [Person], standard_day: Int, standard_week: Int, 
 
   var staff = "employee,joined,left\n"
   var expected = "employee,first,last,worked,regular,daily,weekly,period,overtime\n"
+  var expected_detail = "employee,first,last,pass,counted,limit,overtime\n"
   for id, person in people {
     staff.add("E{id},{date_cell(person.joined)},{date_cell(person.left)}\n")
     employed = List.filled_by(planned.size, day => day).filter(day => person.is_employed(day))
     (some(first), some(last)) = (employed.first(), employed.last()) else continue
     worked = person.worked[first..last + 1]
-    filed = file_each_minute(planned, is_valid, first, worked, standard_day, standard_week)
+    days = file_by_day(planned, is_valid, first, worked, standard_day, standard_week)
+    expected_detail.add(clerks_detail("E{id}", first, days))
+
+    filed = add_up(days)
     extra = filed.daily + filed.weekly + filed.period
     times = [filed.regular + extra, filed.regular, filed.daily, filed.weekly, filed.period, extra]
     expected.add("E{id},{date_cell(first)},{date_cell(last)},{times.map(time_cell).join(",")}\n")
@@ -455,10 +598,14 @@ fn expect_clerks_table(people: [Person], standard_day: Int, standard_week: Int, 
     outcome = run_command(overtime_command)
     expect outcome.stdout == expected
     expect outcome.exit_code == if is_valid { 0 } else { 1 }
+
+    detail = run_command("{overtime_command} --detail")
+    expect_detail_to_add_up(outcome.stdout, detail.stdout)
+    expect detail == CommandResult { ..outcome, stdout: expected_detail }
   })
 }
 
-test "the table agrees with the clerk, for any staff and standard hours" (
+test "the tables agree with the clerk, for any staff and standard hours" (
   people: People,
   standard_day: StandardDay,
   standard_week: StandardWeek,
@@ -467,7 +614,7 @@ test "the table agrees with the clerk, for any staff and standard hours" (
   expect_clerks_table(people, standard_day, standard_week, is_valid)
 }
 
-test "the table agrees with the clerk, for every joining and leaving date" with scenarios {
+test "the tables agree with the clerk, for every joining and leaving date" with scenarios {
   var people = List<Person>()
   worked: [DayMinutes; 17] = [
     610, 600, 600, 600, 600, 45, 0, 470, 420, 300, 420, 420, 400, 0, 500, 450, 450,
@@ -480,4 +627,30 @@ test "the table agrees with the clerk, for every joining and leaving date" with 
   }
 
   expect_clerks_table(people, 7 * 60 + 45, 38 * 60 + 50, is_valid: each(true, false))
+}
+
+// Random hours nearly always have overtime in every pass, so these have it in each set of passes.
+test "the tables agree with the clerk, whichever passes find overtime" with scenarios {
+  var people = List<Person>()
+  for long_day in [0, 1, 90] {
+    for day_off in [0, 1, 300] {
+      for quiet_day in [0, 1, 480] {
+        for last_day in [0, 480] {
+          for joined in [0, 1, 7] {
+            var worked: [DayMinutes; 17] = [
+              600, 600, 600, 600, 600, 0, 0, 420, 420, 0, 420, 420, 0, 0, 450, 0, 0,
+            ]
+            worked[3] += long_day
+            worked[5] = day_off
+            worked[9] = quiet_day
+            worked[15] = last_day
+            worked[16] = last_day
+            people.push(Person { joined, left: none, worked })
+          }
+        }
+      }
+    }
+  }
+
+  expect_clerks_table(people, 8 * 60, 40 * 60, is_valid: each(true, false))
 }

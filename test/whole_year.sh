@@ -14,11 +14,14 @@ awk -v employees="$employees" 'BEGIN {
   print "employee,joined,left" > "staff.csv"
   print "employee,date,hours" > "hours.csv"
   print "employee,first,last,worked,regular,daily,weekly,period,overtime" > "expected"
+  print "employee,first,last,pass,counted,limit,overtime" > "expected-detail"
 
   for (id = 0; id < employees; id++) {
+    print "E" id ",2027-04-01,2027-04-01,daily,10:00,9:00,1:00" > "expected-detail"
     if (id % 2) {
       print "E" id ",,2027-09-29" > "staff.csv"
       print "E" id ",2027-04-01,2027-09-29,1171:00,1040:00,1:00,0:00,130:00,131:00" > "expected"
+      print "E" id ",2027-04-01,2027-09-29,period,1170:00,1040:00,130:00" > "expected-detail"
     } else {
       print "E" id ",," > "staff.csv"
       print "E" id ",2027-04-01,2028-03-31,2081:00,2080:00,1:00,0:00,0:00,1:00" > "expected"
@@ -46,3 +49,6 @@ echo '2027-04-01 to 2028-03-31: valid, with 260 workdays and 2080:00 planned of 
 
 "$PROGRAM" overtime agreement.json calendar.csv staff.csv hours.csv > out
 cmp expected out
+
+"$PROGRAM" overtime agreement.json calendar.csv staff.csv hours.csv --detail > out
+cmp expected-detail out

@@ -4,7 +4,15 @@ import ./timesheet { DayMinutes }
 
 pub data Filed { regular: Int = 0, daily: Int = 0, weekly: Int = 0, period: Int = 0 }
 
-// Days are numbered from the start of the period, and `worked` starts on the day `joined`.
+pub fn add_up(days: [Filed]) -> Filed {
+  Filed {
+    regular: days.sum(day => day.regular),
+    daily: days.sum(day => day.daily),
+    weekly: days.sum(day => day.weekly),
+    period: days.sum(day => day.period),
+  }
+}
+
 pub fn file_each_minute(
   planned: [DayMinutes],
   is_valid: Bool,
@@ -13,7 +21,20 @@ pub fn file_each_minute(
   standard_day: Int = 8 * 60,
   standard_week: Int = 40 * 60,
 ) -> Filed {
-  var filed = Filed {}, this_week = 0
+  add_up(file_by_day(planned, is_valid, joined, worked, standard_day, standard_week))
+}
+
+// Returns where each day's minutes were filed. Days are numbered from the start of the period, and
+// `worked` starts on the day `joined`.
+pub fn file_by_day(
+  planned: [DayMinutes],
+  is_valid: Bool,
+  joined: Int,
+  worked: [DayMinutes],
+  standard_day: Int,
+  standard_week: Int,
+) -> List<Filed> {
+  var days = List<Filed>(), this_week = 0, regular = 0
   for index, minutes in worked {
     day = joined + index
     if day % 7 == 0 { this_week = 0 }
@@ -25,6 +46,7 @@ pub fn file_each_minute(
       if joined <= other < joined + worked.size { week_plan += plan }
     }
 
+    var filed = Filed {}
     for minute in 1..=minutes {
       if minute > standard_day and not (is_valid and minute <= planned[day]) {
         filed.daily += 1
@@ -35,13 +57,16 @@ pub fn file_each_minute(
       if this_week * 7 > standard_week * days_in_week
           and not (is_valid and this_week <= week_plan) {
         filed.weekly += 1
-      } else if (filed.regular + 1) * 7 > standard_week * worked.size {
+      } else if (regular + 1) * 7 > standard_week * worked.size {
         filed.period += 1
       } else {
         filed.regular += 1
+        regular += 1
       }
     }
+
+    days.push(filed)
   }
 
-  filed
+  days
 }
