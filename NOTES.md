@@ -49,6 +49,7 @@ labor specialist should confirm these choices before anyone is paid by them.
 7. An invalid calendar never gives anyone less overtime in total than a valid one would. It can give
    less weekly or period overtime, where an earlier pass has already taken that time.
 8. The command never gives an answer from a standard day over 8:00 or a standard week over 40:00.
+9. For every person, the detail adds up to the totals, pass by pass.
 
 ## Other rules
 - If both the standard day and the standard week are over their ceilings, the refusal names the day.

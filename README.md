@@ -29,7 +29,8 @@ leaves after the two busy ones and Chiba joins for the rest.
     Baba,2027-04-05,2027-04-18,100:00,80:00,0:00,0:00,20:00,20:00
     Chiba,2027-04-19,2027-05-09,92:30,92:30,0:00,0:00,0:00,0:00
 
-Add `--detail` to `overtime` to list each day, week and period in which overtime was found.
+Add `--detail` to `overtime` to list every day, week and period that has overtime, and no other. A
+person's rows for each pass add up to that column of the totals.
 
 The exit code is 0 if the calendar is valid, 1 if it isn't, 2 if the input was refused, and 3 if the
 output couldn't be written, or 141 if that's because a pipe was closed. With an invalid calendar,
@@ -107,9 +108,9 @@ src/workyear.
 - For the same timesheet and dates, an invalid calendar never gives less overtime in total than any
   other calendar with the same period and standard hours.
 
-**Of the command.** The claims are in src/input.stet and src/main.stet. They start from the fields
-and rows that were parsed, stop before the text that's printed, and cover only files that are
-accepted.
+**Of the command.** The claims are in input.stet, main.stet and report.stet, in src. They start from
+the fields and rows that were parsed, stop at the cells that are given to the CSV writer, and cover
+only files that are accepted.
 - Each limit, the period and every busy season in the agreement file reach the library unchanged.
 - No calendar is judged, and nobody is settled, by a standard day over 8:00 or a standard week over
   40:00.
@@ -120,14 +121,19 @@ accepted.
   the calendar that was read.
 - Each of them is averaged over the days that `days_employed` gives for their own row of the staff
   list, at the agreement file's standard week.
+- With `--detail`, and only then, each of them gets a row for every day, week and period that has
+  overtime, with its dates and figures, and no more rows than that. Without it they get one row,
+  whose daily, weekly and period columns are the sums of that same overtime.
 
 ## What's only tested
 - Opening and parsing the files, and that good files are accepted. These are tested with good,
   mistaken and damaged input.
-- That each person's result is printed. The command's whole table is compared with a model that
-  files one minute at a time, for generated staff and standard hours, and for every joining and
-  leaving date in and around a short period. The library's passes are compared with that model too.
-- The words and figures of the reports, `--detail` and the exit codes, by examples. One has a whole
-  year of breaches, and a script runs a whole year for 4,000 people.
+- That each person's rows are printed, once and in order. The command's whole output, with and
+  without `--detail`, is compared with a model that files one minute at a time, for generated staff
+  and standard hours, and for every joining and leaving date in and around a short period. The
+  printed detail is also added up and compared with the printed totals. The library's passes and
+  refusals are compared with a model too.
+- The words and other figures of the reports, and the exit codes, by examples. One has a whole year
+  of breaches, and a script runs a whole year for 4,000 people.
 
 Indexes, ranges and sums that aren't proved safe are checked at run time.

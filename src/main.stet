@@ -96,6 +96,8 @@ fn report_overtime(options: Overtime) -> Outcome {
     }
   }
 
+  claim before report.Layout.rows(layout) { (layout == :detail) == options.detail }
+
   // Nobody who was employed is left out.
   claim if succeeds {
     any input.Staff.read_hours(staff, _) returned _ {

@@ -46,6 +46,22 @@ pub table Layout | header: Str {
 
 // Returns one employee's rows of CSV.
 pub fn Layout.rows(self, employee: Str, statement: Statement) -> Text {
+  // The detail has a row for each tally with overtime, and no more rows than that. Each pass's
+  // total is the sum of the same tallies, so the two layouts agree.
+  claim if self == :detail {
+    are_written(employee, "daily", statement.days)
+      and are_written(employee, "weekly", statement.weeks)
+      and are_written(employee, "period", [statement.period])
+      and csv.Writer.write_row.calls.size
+        == count_with_overtime(statement.days)
+          + count_with_overtime(statement.weeks)
+          + count_with_overtime([statement.period])
+  }
+
+  claim if self == :totals {
+    csv.Writer.write_row.calls.size == 1 and are_totals_written(employee, statement)
+  }
+
   var writer = csv.Writer.for_people(',', line_ending: :lf)
   match self {
     :totals => write_totals(edit writer, employee, statement)
@@ -75,7 +91,13 @@ fn write_totals(edit writer: csv.Writer, employee: Str, statement: Statement) {
 }
 
 fn write_detail(edit writer: csv.Writer, employee: Str, pass: Str, tallies: [Tally]) {
-  for tally in tallies {
+  claim are_written(employee, pass, tallies)
+  claim csv.Writer.write_row.calls.size == count_with_overtime(tallies)
+
+  for done, tally in tallies {
+    invariant are_written(employee, pass, tallies[..done])
+    invariant csv.Writer.write_row.calls.size == count_with_overtime(tallies[..done])
+
     if tally.overtime() == 0 { continue }
     writer.write_row([
       employee,
@@ -86,5 +108,35 @@ fn write_detail(edit writer: csv.Writer, employee: Str, pass: Str, tallies: [Tal
       format_minutes(tally.limit),
       format_minutes(tally.overtime()),
     ])
+  }
+}
+
+spec fn count_with_overtime(tallies: [Tally]) -> Int {
+  tallies.count(tally => tally.minutes > tally.limit)
+}
+
+// Each of the tallies that has overtime was written as a row, with its dates and figures.
+spec fn are_written(employee: Str, pass: Str, tallies: [Tally]) -> Bool {
+  every tally in tallies {
+    tally.minutes <= tally.limit or any csv.Writer.write_row(_, cells) returned _ {
+      cells.size == 7
+        and cells[0] == employee
+        and cells[1] == "{tally.span.first_date()}"
+        and cells[2] == "{tally.span.last_date()}"
+        and cells[3] == pass
+        and cells[4] == format_minutes(tally.minutes)
+        and cells[5] == format_minutes(tally.limit)
+        and cells[6] == format_minutes(tally.overtime())
+    }
+  }
+}
+
+spec fn are_totals_written(employee: Str, statement: Statement) -> Bool {
+  any csv.Writer.write_row(_, cells) returned _ {
+    cells.size == 9
+      and cells[0] == employee
+      and cells[5] == format_minutes(statement.daily_overtime())
+      and cells[6] == format_minutes(statement.weekly_overtime())
+      and cells[7] == format_minutes(statement.period_overtime())
   }
 }
