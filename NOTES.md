@@ -1,39 +1,9 @@
 # Notes
 
 ## Open questions about the spec
-The spec is a short brief. Where it's silent, the program follows Japan's one-year variable working
-hours system (Labor Standards Act, articles 32-4 and 32-4-2), from memory and not from the text. A
-labor specialist should confirm these choices before anyone is paid by them.
-
-1. **What does a calendar that breaks the agreement still allow?** Here, nothing. One breach anywhere
-   makes the whole calendar invalid, so every day and week is measured against the standard hours.
-   All three passes still run, and nobody gets less overtime for it (rule 7). In a year with 26
-   weeks of nine-hour days, one day that's a minute too long gives everyone over 130 hours. The
-   alternative is to void only the day or week that's in breach.
-2. **What is the limit for a part of a week?** If the period's last week is short, its standard hours
-   are prorated (one day of a 40-hour week is 5:42), since the next period has the rest of that week.
-   A week in which someone joins or leaves isn't prorated, since the period pass settles that. In
-   both, only the hours planned for the days that they were employed can raise the limit. The limits
-   on the plan are never prorated, so a last week of four ten-hour days isn't a long week.
-3. **Which limit applies to a run of workdays that crosses the edge of a busy season?** Here, the
-   stricter of the two. So a run of twelve that starts one day before the season is a breach.
-4. **Is work on the statutory weekly holiday overtime?** The law pays it separately, but the spec
-   doesn't mention it. Here it counts like work on any other day off, so it may be regular time, and
-   nothing marks it for holiday pay.
-5. **Can someone leave and rejoin within one period?** Here each employee has one spell of
-   employment. A second spell needs its own id, and is settled by itself. If two spells share a
-   week, each gets a whole week's limit, so 16 hours in one and 32 in the other are all regular.
-   The alternative is several spells for one id, with one tally for the week.
-6. **Does a run continue from one period into the next?** Here each calendar is checked alone. One
-   may end with six workdays and the next start with six, and both are valid. So it is with long
-   weeks. The alternative is to supply the end of the last calendar.
-7. **Should a file that may have been cut short be refused?** Here it's read as it stands. Missing
-   hours count as no work, and a last row that loses its leaving date means that the person stayed.
-   Requiring a final newline would catch a cut within a row, but refuse some good files. Only a
-   control total would catch one between rows.
-8. **Is the table for a spreadsheet or for a payroll program?** Here ids are printed as they're
-   written, apart from formulas, and there's no byte-order mark. So Excel may turn 007 into 7 and
-   garble Japanese names. Marking both would suit Excel, but change what a program reads.
+None are open. The spec is a short brief. Where it's silent, the program follows Japan's one-year
+variable working hours system (Labor Standards Act, articles 32-4 and 32-4-2), from memory and not
+from the text. A labor specialist should confirm the rules below before anyone is paid by them.
 
 ## Rules that must always hold
 1. A minute that's counted as overtime in one pass is never counted in a later one, and no minute is
@@ -57,7 +27,18 @@ labor specialist should confirm these choices before anyone is paid by them.
 - Weeks are seven days each, counted from the period's first day.
 - Quarters are three months each, counted from the period's first day. If a month has no such day,
   the quarter starts on the first of the next. A long week belongs to the quarter that it starts in.
+- One breach anywhere makes the whole calendar invalid. All three passes still run, and every day
+  and week is measured against the standard hours.
+- A run of workdays that crosses the edge of a busy season has the stricter of the two limits.
+- Each calendar is checked alone, so no run of workdays or long weeks continues into the next period.
+- If the period's last week is short, its standard hours are prorated (one day of a 40-hour week is
+  5:42). A week in which someone joins or leaves isn't. In both, only the hours planned for the days
+  that they were employed can raise the limit.
+- The limits on the plan are never prorated, so a last week of four ten-hour days isn't a long week.
 - A prorated limit is rounded down to a whole minute, which favors the employee.
+- Work on the statutory weekly holiday counts like work on any other day off.
+- Each id has one spell of employment. A second spell needs its own id, and is settled by itself,
+  with a whole week's limit even in a week that the two share.
 - Joining and leaving dates are both days of employment.
 - A record for a day when someone wasn't employed is refused even if it's 0:00, by the library as by
   the command.
@@ -65,5 +46,7 @@ labor specialist should confirm these choices before anyone is paid by them.
 - Working less than planned on one day never cancels another day's daily overtime, nor one week
   another's weekly overtime. Nobody owes time back.
 - Someone on the staff list who wasn't employed during the period gets no row.
-- Employee ids are compared exactly as written. One that a spreadsheet would run as a formula is
-  printed with a ' before it.
+- A file is read as it stands, and needs no final newline or control total.
+- Employee ids are compared and printed exactly as written, except that one that a spreadsheet would
+  run as a formula is printed with a ' before it. There's no byte-order mark, so Excel may turn 007
+  into 7 and garble Japanese names.

@@ -13,7 +13,16 @@ in three passes. Each pass sees only the time that the one before it left.
 A week's plan counts only for the days that the person was employed. If the period's last week is
 short, as a year's always is, its standard hours are prorated. If the calendar breaks the agreement,
 its long days and weeks count for nothing. These and the other choices that the spec left open are
-in NOTES.md. The results are times, and not pay.
+in NOTES.md. The results are times, and not pay. A labor specialist should confirm the rules before
+anyone is paid by them.
+
+## Limits to know of
+- Each id has one spell of employment, and two ids never share a weekly limit. So someone whose
+  contract is renewed without a break should keep one id.
+- Runs of workdays and of long weeks aren't followed from one period into the next.
+- A file is read as it stands, so one that was cut short may be accepted. Missing hours count as no
+  work, and a missing leaving date means that the person stayed.
+- Work on the statutory weekly holiday isn't marked, and may count as regular time.
 
 ## The command
 `stet build` writes the command to tmp/main. The example is a period of five weeks, in which Baba
