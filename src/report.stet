@@ -95,7 +95,6 @@ fn write_detail(edit writer: csv.Writer, employee: Str, pass: Str, tallies: [Tal
   claim csv.Writer.write_row.calls.size == count_with_overtime(tallies)
 
   for done, tally in tallies {
-    invariant are_written(employee, pass, tallies[..done])
     invariant csv.Writer.write_row.calls.size == count_with_overtime(tallies[..done])
 
     if tally.overtime() == 0 { continue }

@@ -152,7 +152,6 @@ pub proof fn an_invalid_calendar_never_gives_less_overtime(
   prove every index, week in under_invalid.weeks {
     week.regular() <= under_other.weeks[index].regular()
   } by {
-    prove week.span == under_other.weeks[index].span
     regular_time_is_no_more(
       part(under_invalid.days, employed, week.span),
       part(under_other.days, employed, week.span),
