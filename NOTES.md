@@ -30,7 +30,8 @@ from the text. A labor specialist should confirm the rules below before anyone i
 - One breach anywhere makes the whole calendar invalid. All three passes still run, and every day
   and week is measured against the standard hours.
 - A run of workdays that crosses the edge of a busy season has the stricter of the two limits.
-- Each calendar is checked alone, so no run of workdays or long weeks continues into the next period.
+- Each calendar is checked alone, so no run of workdays or long weeks continues into the next
+  period.
 - If the period's last week is short, its standard hours are prorated (one day of a 40-hour week is
   5:42). A week in which someone joins or leaves isn't. In both, only the hours planned for the days
   that they were employed can raise the limit.
@@ -42,7 +43,7 @@ from the text. A labor specialist should confirm the rules below before anyone i
 - Joining and leaving dates are both days of employment.
 - A record for a day when someone wasn't employed is refused even if it's 0:00, by the library as by
   the command.
-- If `settle` has several reasons to fail, it gives the first in the order that README.md lists them.
+- If `settle` has several reasons to fail, it gives the first of them in README.md's order.
 - Working less than planned on one day never cancels another day's daily overtime, nor one week
   another's weekly overtime. Nobody owes time back.
 - Someone on the staff list who wasn't employed during the period gets no row.

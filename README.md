@@ -142,7 +142,8 @@ only files that are accepted.
   and standard hours, and for every joining and leaving date in and around a short period. The
   printed detail is also added up and compared with the printed totals. The library's passes and
   refusals are compared with a model too.
-- The words and other figures of the reports, and the exit codes, by examples. One has a whole year
-  of breaches, and a script runs a whole year for 4,000 people.
+- How dates and times are written, the words and other figures of the reports, and the exit codes,
+  by examples. One has a whole year of breaches, and a script runs a whole year for 4,000 people.
 
-Indexes, ranges and sums that aren't proved safe are checked at run time.
+Indexes, ranges and sums that aren't proved safe are checked at run time, as is the rule that
+`settle` refuses nobody in the files that the command has accepted.
