@@ -20,6 +20,11 @@ from the text. A labor specialist should confirm the rules below before anyone i
    less weekly or period overtime, where an earlier pass has already taken that time.
 8. The command never gives an answer from a standard day over 8:00 or a standard week over 40:00.
 9. For every person, the detail adds up to the totals, pass by pass.
+10. A closed pay month never changes. Under the same agreement and calendar, no hours, joining or
+    leaving after its closing date alter its rows.
+11. A person's pay months add up to their totals, for time worked and for each pass, and no figure
+    is negative.
+12. A pay month's detail adds up to its row, pass by pass.
 
 ## Other rules
 - If both the standard day and the standard week are over their ceilings, the refusal names the day.
@@ -46,6 +51,12 @@ from the text. A labor specialist should confirm the rules below before anyone i
 - If `settle` has several reasons to fail, it gives the first of them in README.md's order.
 - Working less than planned on one day never cancels another day's daily overtime, nor one week
   another's weekly overtime. Nobody owes time back.
+- A pay month has only its days within the period. One that two periods share gets rows from each,
+  and `to_date` starts again with the new period.
+- `payroll` doesn't know today's date. Without `--month` it prints every month of the period, and
+  those that have no hours yet show no work.
+- `--month` is compared with the period after the agreement and the calendar are read, and before the
+  staff list and the hours. If nobody was employed in that month, only the header is printed.
 - Someone on the staff list who wasn't employed during the period gets no row.
 - A file is read as it stands, and needs no final newline or control total.
 - Employee ids are compared and printed exactly as written, except that one that a spreadsheet would
