@@ -123,6 +123,6 @@ fn tally_weeks(calendar: Calendar, is_valid: Bool, employed: Span, days: [Tally]
 }
 
 // A valid plan can raise a limit above the standard, but a short day or week doesn't lower it.
-fn limit_for(standard: Size, planned: Size, is_valid: Bool) -> Size {
+internal fn limit_for(standard: Size, planned: Size, is_valid: Bool) -> Size {
   if is_valid { max(standard, planned) } else { standard }
 }

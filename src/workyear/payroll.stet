@@ -1,0 +1,114 @@
+// Sorts one employee's overtime into the pay months that pay it.
+pub module
+
+import time { Date, DayNumber }
+import ./calendar { Calendar }
+import ./overtime { Statement, Tally, limit_for }
+import ./paymonth { ClosingDay, PayMonth }
+import ./span { Span }
+import ./timesheet { Timesheet }
+
+// What a month pays for a day, a week or the period. That's the tally's overtime, less what an
+// earlier month paid for it. Only a week that's split by a closing date is paid by two months.
+pub data Share { tally: Tally, earlier: Size = 0 }
+
+pub fn Share.overtime(self) -> Int { @tally.overtime() - @earlier }
+
+// One employee's result for one pay month.
+pub data Payslip {
+  month: PayMonth,
+  span: Span,          // the month's days on which they were employed within the period
+  days: List<Share>,   // one for each of those days
+  weeks: List<Share>,  // one for each week that has any of them
+  period: Share?,      // only in the month of their last day
+  earlier: Int,        // their overtime in all of the period's earlier months
+}
+
+pub fn Payslip.worked(self) -> Int { @days.sum(day => day.tally.minutes) }
+
+pub fn Payslip.daily_overtime(self) -> Int { @days.sum(day => day.overtime()) }
+
+pub fn Payslip.weekly_overtime(self) -> Int { @weeks.sum(week => week.overtime()) }
+
+pub fn Payslip.period_overtime(self) -> Int {
+  if @period is some(share) { share.overtime() } else { 0 }
+}
+
+pub fn Payslip.overtime(self) -> Int { @daily_overtime() + @weekly_overtime() + @period_overtime() }
+
+pub fn Payslip.to_date(self) -> Int { @earlier + @overtime() }
+
+// Settles an employee as `overtime.settle` does, and fails as it does. Returns a payslip for each
+// pay month in which they were employed within the period, earliest first. A month's payslip is
+// final once the timesheet has all the hours from the period's start to that month's closing date.
+pub fn settle(
+  calendar: Calendar,
+  sheet: Timesheet,
+  joined: Date?,
+  left: Date?,
+  closing: ClosingDay,
+) -> List<Payslip> {
+  statement = overtime.settle(calendar, sheet, joined, left)
+  employed = statement.period.span
+  is_valid = calendar.is_valid()
+
+  var payslips = List<Payslip>()
+  for span in paymonth.split(employed, closing) {
+    payslips.push(Payslip {
+      month: PayMonth.of(span.first_date(), closing),
+      span,
+      days: days_in(statement, span).map(tally => Share { tally }),
+      weeks: share_weeks(calendar, is_valid, statement, span),
+      period: if span.last == employed.last { Share { tally: statement.period } } else { none },
+      earlier: if payslips.last() is some(previous) { previous.to_date() } else { 0 },
+    })
+  }
+
+  payslips
+}
+
+fn days_in(statement: Statement, span: Span) -> [Tally] {
+  require statement.period.span.covers(span)
+
+  start = span.first - statement.period.span.first
+  statement.days[start..start + span.size()]
+}
+
+fn share_weeks(
+  calendar: Calendar,
+  is_valid: Bool,
+  statement: Statement,
+  month: Span,
+) -> List<Share> {
+  start = calendar.agreement.period.week_of(statement.period.span.first).first
+  statement.weeks[(month.first - start) / 7..(month.last - start) / 7 + 1].map(week => Share {
+    tally: week_up_to(calendar, is_valid, statement, week, month.last),
+    earlier: if week.span.first < month.first {
+      week_up_to(calendar, is_valid, statement, week, month.first - 1).overtime()
+    } else {
+      0
+    },
+  })
+}
+
+// Returns a week's tally as it stands on a closing date. If the person's days in it go on, it has
+// the limit for staying to the week's end. Leaving sooner could only lower that, so what's over it
+// stays overtime, whatever happens next.
+fn week_up_to(
+  calendar: Calendar,
+  is_valid: Bool,
+  statement: Statement,
+  week: Tally,
+  closing_date: DayNumber,
+) -> Tally {
+  if week.span.last <= closing_date { return week }
+
+  span = Span { first: week.span.first, last: closing_date }
+  whole_week = calendar.agreement.period.week_of(span.first)
+  planned = calendar.planned_minutes(Span { first: span.first, last: whole_week.last })
+  Tally {
+    span,
+    minutes: days_in(statement, span).sum(day => day.regular()),
+    limit: limit_for(calendar.agreement.standard_minutes(whole_week), planned, is_valid),
+  }
+}
