@@ -70,3 +70,76 @@ pub fn file_by_day(
 
   days
 }
+
+// A day, a week or the period that gives a pay month some overtime.
+pub data Line {
+  pass: Text,
+  first: Int,
+  last: Int,
+  counted: Int,
+  limit: Int,
+  earlier: Int,
+  paid: Int,
+}
+
+pub data Paid { first: Int, last: Int, worked: Int, lines: List<Line> }
+
+pub fn Paid.in_pass(self, pass: Str) -> Int {
+  @lines.filter(line => line.pass == pass).sum(line => line.paid)
+}
+
+// On each of the days in `closings`, the clerk files the work so far as if the person would stay to
+// the period's end, and on their last day files it as it was. Each time, what's new is paid.
+pub fn pay_by_month(
+  planned: [DayMinutes],
+  is_valid: Bool,
+  joined: Int,
+  worked: [DayMinutes],
+  closings: [Int],
+  standard_day: Int = 8 * 60,
+  standard_week: Int = 40 * 60,
+) -> List<Paid> {
+  left = joined + worked.size - 1
+  var months = List<Paid>(), before = List<Filed>(), opening = joined
+  for today in closings.filter(day => joined <= day < left) + [left] {
+    var known = copy worked[..today + 1 - joined]
+    if today < left { known.grow_to(planned.size - joined, 0) }
+    days = file_by_day(planned, is_valid, joined, known, standard_day, standard_week)
+
+    var lines = List<Line>()
+    for (pass, size) in [("daily", 1), ("weekly", 7), ("period", planned.size)] {
+      if pass == "period" and today < left { continue }
+      for start in 0..planned.size by size {
+        (first, last) = (max(start, joined), min(start + size - 1, today))
+        if last < max(first, opening) { continue }
+
+        (limit, extra) = add_up(days[first - joined..last + 1 - joined]).split(pass)
+        earlier = if pass == "weekly" and first < opening {
+          add_up(before[first - joined..opening - joined]).weekly
+        } else {
+          0
+        }
+
+        if extra == earlier { continue }
+        paid = extra - earlier
+        lines.push(Line { pass, first, last, counted: limit + extra, limit, earlier, paid })
+      }
+    }
+
+    minutes = worked[opening - joined..today + 1 - joined].sum(day => Int(day))
+    months.push(Paid { first: opening, last: today, worked: minutes, lines })
+    before = days
+    opening = today + 1
+  }
+
+  months
+}
+
+// Returns the time that a pass left for the later ones, and the time that it took.
+fn Filed.split(self, pass: Str) -> (Int, Int) {
+  match pass {
+    "daily" => (@regular + @period + @weekly, @daily)
+    "weekly" => (@regular + @period, @weekly)
+    else => (@regular, @period)
+  }
+}

@@ -1,9 +1,19 @@
-import ./fixtures { date, days, hours, usual_calendar }
+import ./clerk { Line, Paid, pay_by_month }
+import ./fixtures { date, days, days_off, hours, usual_calendar }
 import ./overtime { SettleError }
 import ./timesheet { DayMinutes }
 
 // A week of 44 hours, most of them late in it, and then one of 32. Day 0 is the 1st of the month.
 fn busy_then_quiet() -> List<DayMinutes> { hours([0, 0, 10, 10, 10, 7, 7, 0, 0, 8, 8, 8, 8, 0]) }
+
+fn filled(worked: [DayMinutes], joined: Int) -> Timesheet {
+  var sheet = Timesheet(days(joined, joined + worked.size - 1))
+  for index, minutes in worked {
+    sheet.record(days(joined + index, joined + index).first_date(), minutes)
+  }
+
+  sheet
+}
 
 // Settles for someone who was employed for as many days as `worked` has, from day `joined`.
 fn settled(
@@ -12,11 +22,7 @@ fn settled(
   closing: ClosingDay,
   joined: Int = 0,
 ) -> List<Payslip> {
-  var sheet = Timesheet(days(joined, joined + worked.size - 1))
-  for index, minutes in worked {
-    sheet.record(days(joined + index, joined + index).first_date(), minutes)
-  }
-
+  sheet = filled(worked, joined)
   settle(usual_calendar(planned), sheet, sheet.span.first_date(), sheet.span.last_date(), closing)
 }
 
@@ -82,4 +88,108 @@ test "it fails as `overtime.settle` does" {
   expect settle(calendar, sheet, third, second, 20) fails SettleError.left_before_joining
   expect settle(calendar, sheet, date("2027-04-15"), none, 20) fails SettleError.not_employed
   expect settle(calendar, sheet, none, second, 1) fails SettleError.work_outside(third)
+}
+
+// April 1 to June 4, which is nine weeks and two days. Every second week plans over 40 hours.
+fn spring(is_valid: Bool) -> List<DayMinutes> {
+  var planned = List<DayMinutes>()
+  for _ in 0..4 {
+    planned += hours([0, 6, 7, 8, 8, 9, 10, 0, 0, 7, 7, 7, 7, 0])
+  }
+
+  planned += hours([0, 9, 9, 9, 9, 9, 0, 0, if is_valid { 10 } else { 11 }])
+  expect usual_calendar(planned).is_valid() == is_valid
+  planned
+}
+
+fn spring_closings(closing: Int) -> [Int; 3] { [min(closing, 30) - 1, 29 + closing, 60 + closing] }
+
+fn as_paid(slip: Payslip) -> Paid {
+  start = days(0, 0).first
+  var lines = List<Line>()
+  period: List<Share> = if slip.period is some(share) { [share] } else { [] }
+  for (pass, shares) in [("daily", slip.days), ("weekly", slip.weeks), ("period", period)] {
+    for share in shares.filter(item => item.overtime() != 0) {
+      lines.push(Line {
+        pass,
+        first: share.tally.span.first - start,
+        last: share.tally.span.last - start,
+        counted: share.tally.minutes,
+        limit: share.tally.limit,
+        earlier: share.earlier,
+        paid: share.overtime(),
+      })
+    }
+  }
+
+  Paid {
+    first: slip.span.first - start,
+    last: slip.span.last - start,
+    worked: slip.worked(),
+    lines,
+  }
+}
+
+fn expect_clerks_months(is_valid: Bool, closing: ClosingDay, joined: Int, worked: [DayMinutes]) {
+  planned = spring(is_valid)
+  payslips = settled(planned, worked, closing, joined)
+  months = pay_by_month(planned, is_valid, joined, worked, spring_closings(closing))
+  expect payslips.map(as_paid) == months
+  expect by_pass(payslips)
+    == months.map(paid => (paid.in_pass("daily"), paid.in_pass("weekly"), paid.in_pass("period")))
+  for index, slip in payslips {
+    expect slip.to_date() == months[..index + 1].sum(paid => paid.lines.sum(line => line.paid))
+  }
+
+  sheet = filled(worked, joined)
+  totals =
+    overtime.settle(usual_calendar(planned), sheet, sheet.span.first_date(), sheet.span.last_date())
+  expect payslips.sum(slip => slip.worked()) == totals.worked()
+  expect payslips.sum(slip => slip.daily_overtime()) == totals.daily_overtime()
+  expect payslips.sum(slip => slip.weekly_overtime()) == totals.weekly_overtime()
+  expect payslips.sum(slip => slip.period_overtime()) == totals.period_overtime()
+}
+
+type SpringDay = Int where 0 <= it < 65
+
+test "the months agree with the clerk, and add up to the totals" (
+  is_valid: Bool,
+  closing: ClosingDay,
+  one_end: SpringDay,
+  other_end: SpringDay,
+  worked: [DayMinutes; 65],
+) {
+  (joined, left) = (min(one_end, other_end), max(one_end, other_end))
+  expect_clerks_months(is_valid, closing, joined, worked[joined..left + 1])
+}
+
+// Random hours seldom put a week over its limit before it ends, as ten hours every day does.
+test "the months agree with the clerk, for joining and leaving around every closing date" {
+  closing = ClosingDay(each(1..32))
+  closing_date = spring_closings(closing)[1]
+  for joined in [0, closing_date - 5, closing_date - 4, closing_date, closing_date + 1] {
+    for left in [closing_date, closing_date + 1, closing_date + 2, 64] {
+      if left < joined { continue }
+      expect_clerks_months(true, closing, joined, List.filled(left + 1 - joined, DayMinutes(600)))
+    }
+  }
+}
+
+test "a closed month is the same whatever is worked later, and whenever they leave" (
+  is_valid: Bool,
+  closing: ClosingDay,
+  joined: SpringDay,
+  extra: [u8; 65],
+) {
+  planned = spring(is_valid)
+  worked = extra.map(minutes => DayMinutes(420 + Int(minutes)))
+  for closing_date in spring_closings(closing).filter(day => joined <= day < 64) {
+    so_far = worked[joined..closing_date + 1] + days_off(64 - closing_date)
+    closed = settled(planned, so_far, closing, joined)
+      .filter(slip => slip.span.last <= days(0, closing_date).last)
+    expect not closed.is_empty()
+    for left in closing_date + 1..65 {
+      expect settled(planned, worked[joined..left + 1], closing, joined)[..closed.size] == closed
+    }
+  }
 }
