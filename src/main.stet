@@ -6,6 +6,8 @@ import ./input
 import ./report
 import ./workyear/calendar { Calendar }
 import ./workyear/overtime
+import ./workyear/paymonth { ClosingDay }
+import ./workyear/payroll
 import ./workyear/timesheet { Timesheet }
 
 // No calendar is judged, and nobody is settled, by standard hours that are over the ceilings.
@@ -18,6 +20,7 @@ data Options { command: Command }
 type Command =
   | check(agreement: cli.File, calendar: cli.File)  // list the calendar's breaches of the agreement
   | overtime(Overtime)                              // print each employee's overtime as CSV
+  | payroll(Payroll)                                // print each pay month's overtime as CSV
 
 data Overtime {
   agreement: cli.File,
@@ -27,10 +30,26 @@ data Overtime {
   detail: Bool,  // list each day, week and period with overtime, in place of the totals
 }
 
+data Payroll {
+  agreement: cli.File,
+  calendar: cli.File,
+  staff: cli.File,
+  hours: cli.File,
+  closing: ClosingDay,  // the day of the month on which each pay month ends
+}
+
 Options is cli.Cli { command as "COMMAND" }
 
 Overtime is cli.Cli {
   agreement as "AGREEMENT", calendar as "CALENDAR", staff as "STAFF", hours as "HOURS"
+}
+
+Payroll is cli.Cli {
+  agreement as "AGREEMENT",
+  calendar as "CALENDAR",
+  staff as "STAFF",
+  hours as "HOURS",
+  closing as "--closing DAY"
 }
 
 table Outcome      | exit_code: u8 {
@@ -60,6 +79,12 @@ fn load_calendar(agreement_file: cli.File, calendar_file: cli.File) -> Calendar 
 
   agreement = load(agreement_file, text => input.read_agreement(text))
   load(calendar_file, text => input.read_calendar(text, agreement))
+}
+
+fn load_staff(staff_file: cli.File, hours_file: cli.File, calendar: Calendar) -> input.Staff {
+  var staff = load(staff_file, text => input.read_staff(text, calendar.agreement))
+  load(hours_file, text => staff.read_hours(text))
+  staff
 }
 
 fn print(text: Str) {
@@ -106,8 +131,7 @@ fn report_overtime(options: Overtime) -> Outcome {
   }
 
   calendar = load_calendar(options.agreement, options.calendar)
-  var staff = load(options.staff, text => input.read_staff(text, calendar.agreement))
-  load(options.hours, text => staff.read_hours(text))
+  staff = load_staff(options.staff, options.hours, calendar)
 
   layout: report.Layout = if options.detail { :detail } else { :totals }
   var output = "{layout.header}\n"
@@ -131,7 +155,35 @@ fn report_overtime(options: Overtime) -> Outcome {
   }
 
   print(output)
+  warn_if_invalid(calendar)
+}
 
+fn report_payroll(options: Payroll) -> Outcome {
+  calendar = load_calendar(options.agreement, options.calendar)
+  staff = load_staff(options.staff, options.hours, calendar)
+
+  layout: report.PayLayout = :totals
+  var output = "{layout.header}\n"
+  for employee, person in staff.people {
+    sheet = person.sheet else continue
+    payslips = payroll.settle(
+      calendar,
+      sheet,
+      joined: person.joined,
+      left: person.left,
+      closing: options.closing,
+    ) catch _ {
+      panic("the staff list and the hours were checked as they were read")
+    }
+
+    for payslip in payslips { output.add(layout.rows(employee, payslip)) }
+  }
+
+  print(output)
+  warn_if_invalid(calendar)
+}
+
+fn warn_if_invalid(calendar: Calendar) -> Outcome {
   breaches = calendar.breaches()
   if breaches.is_empty() { return :valid_calendar }
 
@@ -155,6 +207,7 @@ fn run(command: Command) -> Outcome {
   match command {
     :check(agreement, calendar) => check_calendar(load_calendar(agreement, calendar))
     :overtime(options) => report_overtime(options)
+    :payroll(options) => report_payroll(options)
   }
 }
 

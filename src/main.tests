@@ -15,6 +15,7 @@ const example_staff: Str = embed "../example/staff.csv"
 const example_hours: Str = embed "../example/hours.csv"
 const check_command = "check agreement.json calendar.csv"
 const overtime_command = "overtime agreement.json calendar.csv staff.csv hours.csv"
+const payroll_command = "payroll agreement.json calendar.csv staff.csv hours.csv"
 
 fn with_example(scene: fn()) {
   scenarios.run(
@@ -653,4 +654,108 @@ test "the tables agree with the clerk, whichever passes find overtime" with scen
   }
 
   expect_clerks_table(people, 8 * 60, 40 * 60, is_valid: each(true, false))
+}
+
+test "the example's pay months" with scenarios {
+  with_example(() => {
+    expect run_command("{payroll_command} --closing 20") == CommandResult {
+      stdout: """
+        employee,month,first,last,worked,daily,weekly,period,overtime,to_date
+        Aoki,2027-04,2027-04-05,2027-04-20,121:00,1:00,4:00,0:00,5:00,5:00
+        Aoki,2027-05,2027-04-21,2027-05-09,86:00,1:00,0:00,1:00,2:00,7:00
+        Baba,2027-04,2027-04-05,2027-04-18,100:00,0:00,0:00,20:00,20:00,20:00
+        Chiba,2027-04,2027-04-19,2027-04-20,16:00,0:00,0:00,0:00,0:00,0:00
+        Chiba,2027-05,2027-04-21,2027-05-09,76:30,0:00,0:00,0:00,0:00,0:00
+
+        """,
+    }
+  })
+}
+
+// Writes a period with no busy season, from the date `first`. `planned` has a word for each day,
+// and so has the text beside each row of the staff list, where - means that the day has no row.
+fn write_plant(first: Str, planned: Str, people: [(Str, Str)]) {
+  plan = planned.words().list()
+  dates = date(first).through(date("2028-12-31"))[..plan.size]
+  var calendar = "date,hours\n", staff = "employee,joined,left\n", hours = "employee,date,hours\n"
+  for day, time in plan { calendar.add("{dates[day]},{time}\n") }
+  for (staff_row, worked) in people {
+    staff.add("{staff_row}\n")
+    for day, work in worked.words().list() {
+      if work != "-" { hours.add("{staff_row.cut(',').0},{dates[day]},{work}\n") }
+    }
+  }
+
+  change_file("agreement.json", `[{ "first": "2027-04-05", "last": "2027-04-18" }]`, "[]")
+  change_period(first, "{dates[plan.size - 1]}")
+  write_file("calendar.csv", calendar)
+  write_file("staff.csv", staff)
+  write_file("hours.csv", hours)
+}
+
+// With `--closing 16`, the second week is split after its fifth day.
+const split_week_plan = "8 8 8 8 8 0 0  0 0 10 10 10 7 7  0 0 8 8 8 8 0"
+
+fn write_split_week() {
+  write_plant("2027-04-05", split_week_plan, [
+    ("Aoki,,", "8 8 8 8 8 - -  8 9 10 10 10 7 7  - - 8 8 8 9:30"),
+    ("Baba,,2027-04-17", "8 8 8 8 8 - -  8 8 10 10 10 7"),
+    ("Chiba,,2027-04-16", "8 8 8 8 8 - -  8 8 10 10 10"),
+    ("Doi,2027-04-14,", "- - - - - - -  - - 10 10 10 8 8  - - 8 8 8 8"),
+    ("Endo,2027-04-17,", ""),
+  ])
+}
+
+test "a split week is paid by both months, for stayers, leavers and joiners" with scenarios {
+  with_example(() => {
+    write_split_week()
+    expect run_command("{payroll_command} --closing 16") == CommandResult {
+      stdout: """
+        employee,month,first,last,worked,daily,weekly,period,overtime,to_date
+        Aoki,2027-04,2027-04-05,2027-04-16,87:00,1:00,2:00,0:00,3:00,3:00
+        Aoki,2027-05,2027-04-17,2027-04-25,47:30,1:30,14:00,0:00,15:30,18:30
+        Baba,2027-04,2027-04-05,2027-04-16,86:00,0:00,2:00,0:00,2:00,2:00
+        Baba,2027-05,2027-04-17,2027-04-17,7:00,0:00,11:00,5:43,16:43,18:43
+        Chiba,2027-04,2027-04-05,2027-04-16,86:00,0:00,6:00,11:26,17:26,17:26
+        Doi,2027-04,2027-04-14,2027-04-16,30:00,0:00,0:00,0:00,0:00,0:00
+        Doi,2027-05,2027-04-17,2027-04-25,48:00,0:00,2:00,7:26,9:26,9:26
+        Endo,2027-05,2027-04-17,2027-04-25,0:00,0:00,0:00,0:00,0:00,0:00
+
+        """,
+    }
+  })
+}
+
+test "a missing or bad closing day is refused" with scenarios {
+  option = each(
+    "",
+    " --closing",
+    " --closing 0",
+    " --closing 32",
+    " --closing -1",
+    " --closing 2.5",
+    " --closing last",
+  )
+  with_example(() => {
+    outcome = run_command("{payroll_command}{option}")
+    expect (outcome.exit_code, outcome.stdout) == (2, "")
+    expect outcome.stderr.lines()[0].contains("--closing")
+  })
+}
+
+test "payroll refuses files, and warns of an invalid calendar, as overtime does" with scenarios {
+  (name, before, after, exit_code) = each(
+    ("agreement.json", `"40:00"`, `"40:01"`, 2),
+    ("calendar.csv", "2027-04-10,0:00\n", "", 2),
+    ("staff.csv", "2024-10-01", "2027-04-19", 2),
+    ("hours.csv", "Chiba,2027-05-08", "Baba,2027-05-08", 2),
+    ("calendar.csv", "04-05,10:00", "04-05,10:01", 1),
+  )
+  with_example(() => {
+    change_file(name, before, after)
+    outcome = run_command("{payroll_command} --closing 20")
+    expect outcome.exit_code == exit_code
+    expect outcome.stdout.is_empty() == (exit_code == 2)
+    expect outcome.stderr == run_command(overtime_command).stderr
+  })
 }

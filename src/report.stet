@@ -3,6 +3,7 @@ import csv
 import ./hours { format_minutes }
 import ./workyear/calendar { Breach, Calendar }
 import ./workyear/overtime { Statement, Tally }
+import ./workyear/payroll { Payslip }
 
 pub fn describe_valid(calendar: Calendar) -> Text {
   period = calendar.agreement.period
@@ -138,4 +139,34 @@ spec fn are_totals_written(employee: Str, statement: Statement) -> Bool {
       and cells[6] == format_minutes(statement.weekly_overtime())
       and cells[7] == format_minutes(statement.period_overtime())
   }
+}
+
+// Totals have a row for each employee and pay month.
+pub table PayLayout | header: Str {
+  totals            | "employee,month,first,last,worked,daily,weekly,period,overtime,to_date"
+}
+
+// Returns one employee's rows of CSV for one pay month.
+pub fn PayLayout.rows(self, employee: Str, payslip: Payslip) -> Text {
+  var writer = csv.Writer.for_people(',', line_ending: :lf)
+  match self {
+    :totals => write_payslip(edit writer, employee, payslip)
+  }
+
+  writer.take_text()
+}
+
+fn write_payslip(edit writer: csv.Writer, employee: Str, payslip: Payslip) {
+  writer.write_row([
+    employee,
+    "{payslip.month}",
+    "{payslip.span.first_date()}",
+    "{payslip.span.last_date()}",
+    format_minutes(payslip.worked()),
+    format_minutes(payslip.daily_overtime()),
+    format_minutes(payslip.weekly_overtime()),
+    format_minutes(payslip.period_overtime()),
+    format_minutes(payslip.overtime()),
+    format_minutes(payslip.to_date()),
+  ])
 }

@@ -41,6 +41,9 @@ if [ -c /dev/full ]; then
     expect_text err 'the output is incomplete'
     expect_exit 3 to_full_disk "$PROGRAM" overtime agreement.json $calendar staff.csv hours.csv
     expect_text err 'the output is incomplete'
+    expect_exit 3 to_full_disk "$PROGRAM" payroll agreement.json $calendar staff.csv hours.csv \
+      --closing 20
+    expect_text err 'the output is incomplete'
   done
 fi
 
