@@ -6,7 +6,7 @@ import ./input
 import ./report
 import ./workyear/calendar { Calendar }
 import ./workyear/overtime
-import ./workyear/paymonth { ClosingDay }
+import ./workyear/paymonth { ClosingDay, PayMonth }
 import ./workyear/payroll
 import ./workyear/timesheet { Timesheet }
 
@@ -36,6 +36,7 @@ data Payroll {
   staff: cli.File,
   hours: cli.File,
   closing: ClosingDay,  // the day of the month on which each pay month ends
+  month: PayMonth?,     // print just this pay month
 }
 
 Options is cli.Cli { command as "COMMAND" }
@@ -49,7 +50,8 @@ Payroll is cli.Cli {
   calendar as "CALENDAR",
   staff as "STAFF",
   hours as "HOURS",
-  closing as "--closing DAY"
+  closing as "--closing DAY",
+  month as "--month YYYY-MM"
 }
 
 table Outcome      | exit_code: u8 {
@@ -160,6 +162,14 @@ fn report_overtime(options: Overtime) -> Outcome {
 
 fn report_payroll(options: Payroll) -> Outcome {
   calendar = load_calendar(options.agreement, options.calendar)
+  period = calendar.agreement.period
+  if options.month is some(month) and not month.has_any(period, options.closing) {
+    fail Failure {
+      outcome: :bad_input,
+      message: "--month: {month} has no day of the period ({period})",
+    }
+  }
+
   staff = load_staff(options.staff, options.hours, calendar)
 
   layout: report.PayLayout = :totals
@@ -176,7 +186,11 @@ fn report_payroll(options: Payroll) -> Outcome {
       panic("the staff list and the hours were checked as they were read")
     }
 
-    for payslip in payslips { output.add(layout.rows(employee, payslip)) }
+    for payslip in payslips {
+      if options.month is none or options.month == payslip.month {
+        output.add(layout.rows(employee, payslip))
+      }
+    }
   }
 
   print(output)

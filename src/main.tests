@@ -759,3 +759,109 @@ test "payroll refuses files, and warns of an invalid calendar, as overtime does"
     expect outcome.stderr == run_command(overtime_command).stderr
   })
 }
+
+test "a month's run needs only the hours so far, and no later joining or leaving" with scenarios {
+  with_example(() => {
+    write_plant("2027-04-05", split_week_plan, [
+      ("Aoki,,", "8 8 8 8 8 - -  8 9 10 10 10"),
+      ("Baba,,", "8 8 8 8 8 - -  8 8 10 10 10"),
+      ("Chiba,,2027-04-16", "8 8 8 8 8 - -  8 8 10 10 10"),
+      ("Doi,2027-04-14,", "- - - - - - -  - - 10 10 10"),
+    ])
+    expect run_command("{payroll_command} --closing 16 --month 2027-04") == CommandResult {
+      stdout: """
+        employee,month,first,last,worked,daily,weekly,period,overtime,to_date
+        Aoki,2027-04,2027-04-05,2027-04-16,87:00,1:00,2:00,0:00,3:00,3:00
+        Baba,2027-04,2027-04-05,2027-04-16,86:00,0:00,2:00,0:00,2:00,2:00
+        Chiba,2027-04,2027-04-05,2027-04-16,86:00,0:00,6:00,11:26,17:26,17:26
+        Doi,2027-04,2027-04-14,2027-04-16,30:00,0:00,0:00,0:00,0:00,0:00
+
+        """,
+    }
+  })
+}
+
+test "a month's run counts the earlier months to date, across a new year and a leap day"
+    with scenarios {
+  with_example(() => {
+    planned = "7:30 7:30 7:30 7:30 7:30 0 0 ".repeat(9) + "7:30 7:30 7:30"
+    write_plant("2027-12-27", planned, [
+      ("Aoki,,", ""),
+      ("Baba,,2028-01-30", ""),
+      ("Chiba,2028-02-29,", ""),
+    ])
+    change_file("agreement.json", `"max_workdays": 26`, `"max_workdays": 50`)
+    write_file(
+      "hours.csv",
+      """
+        employee,date,hours
+        Aoki,2027-12-30,9:00
+        Aoki,2027-12-31,10:00
+        Aoki,2028-01-30,8:30
+        Aoki,2028-01-31,8:15
+        Aoki,2028-02-28,8:00
+        Aoki,2028-02-29,12:00
+        Aoki,2028-03-01,9:00
+        Baba,2028-01-28,8:00
+        """,
+    )
+    expect run_command("{payroll_command} --closing 30 --month 2028-02") == CommandResult {
+      stdout: """
+        employee,month,first,last,worked,daily,weekly,period,overtime,to_date
+        Aoki,2028-02,2028-01-31,2028-02-29,28:15,4:15,0:00,0:00,4:15,7:45
+        Chiba,2028-02,2028-02-29,2028-02-29,0:00,0:00,0:00,0:00,0:00,0:00
+
+        """,
+    }
+  })
+}
+
+test "a month in which nobody was employed has just the header" with scenarios {
+  with_example(() => {
+    write_plant("2027-04-05", split_week_plan, [("Baba,,2027-04-16", "9")])
+    expect run_command("{payroll_command} --closing 16 --month 2027-05") == CommandResult {
+      stdout: "employee,month,first,last,worked,daily,weekly,period,overtime,to_date\n",
+    }
+  })
+}
+
+test "hours for days after the month are still checked" with scenarios {
+  with_example(() => {
+    write_file("hours.csv", "{example_hours}Aoki,2027-05-08,1\n")
+    expect run_command("{payroll_command} --closing 20 --month 2027-04")
+      == refusal("hours.csv: Aoki has two rows for 2027-05-08, on line 48")
+  })
+}
+
+// The example's period is from April 5 to May 9.
+test "a month is refused just when it has no day of the period" with scenarios {
+  (closing, accepted) = each(
+    (4, ["2027-05", "2027-06"][..]),
+    (5, ["2027-04", "2027-05", "2027-06"][..]),
+    (8, ["2027-04", "2027-05", "2027-06"][..]),
+    (9, ["2027-04", "2027-05"][..]),
+    (20, ["2027-04", "2027-05"][..]),
+  )
+  with_example(() => {
+    for month in [
+      "0000-01", "2026-05", "2027-03", "2027-04", "2027-05", "2027-06", "2027-07", "9999-12",
+    ] {
+      outcome = run_command("{payroll_command} --closing {closing} --month {month}")
+      if accepted.has(month) {
+        expect outcome.exit_code == 0 and outcome.stdout.contains("\nAoki,{month},")
+      } else {
+        expect outcome
+          == refusal("--month: {month} has no day of the period (2027-04-05 to 2027-05-09)")
+      }
+    }
+  })
+}
+
+test "a malformed month is refused" with scenarios {
+  month =
+    each("", "2027", "2027-4", "2027-00", "2027-13", "27-04", "2027/04", "2027-04-20", "+027-04")
+  with_example(() => {
+    expect run_command("{payroll_command} --closing 20 --month={month}")
+      == refusal("--month has to be a month, such as 2027-05 (see --help)")
+  })
+}

@@ -15,11 +15,24 @@ pub PayMonth is Shown {
   fn text(self) -> Text { "{@year.zero_pad(4)}-{@month.zero_pad(2)}" }
 }
 
+pub PayMonth is FromText {
+  misfit = "has to be a month, such as 2027-05"
+
+  fn read(text: Str) -> PayMonth? {
+    YearMonth { year, month } = try YearMonth.parse(text)
+    PayMonth { year, month }
+  }
+}
+
 // Returns the pay month that has this date.
 pub fn PayMonth.of(date: Date, closing: ClosingDay) -> PayMonth {
   if date.day <= closing { return PayMonth { year: date.year, month: date.month } }
   if date.month == 12 { return PayMonth { year: date.year + 1, month: 1 } }
   PayMonth { year: date.year, month: date.month + 1 }
+}
+
+pub fn PayMonth.has_any(self, days: Span, closing: ClosingDay) -> Bool {
+  split(days, closing).any(span => PayMonth.of(span.first_date(), closing) == self)
 }
 
 // Divides the days by pay month, earliest first. The first and the last may be only part of one.
