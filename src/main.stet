@@ -36,7 +36,8 @@ data Payroll {
   staff: cli.File,
   hours: cli.File,
   closing: ClosingDay,  // the day of the month on which each pay month ends
-  month: PayMonth?,     // print just this pay month
+  month: PayMonth?,  // print just this pay month
+  detail: Bool,  // list each day, week and period that a month pays for, in place of the totals
 }
 
 Options is cli.Cli { command as "COMMAND" }
@@ -172,7 +173,7 @@ fn report_payroll(options: Payroll) -> Outcome {
 
   staff = load_staff(options.staff, options.hours, calendar)
 
-  layout: report.PayLayout = :totals
+  layout: report.PayLayout = if options.detail { :detail } else { :totals }
   var output = "{layout.header}\n"
   for employee, person in staff.people {
     sheet = person.sheet else continue

@@ -865,3 +865,77 @@ test "a malformed month is refused" with scenarios {
       == refusal("--month has to be a month, such as 2027-05 (see --help)")
   })
 }
+
+test "the detail shows both months' parts of a split week" with scenarios {
+  with_example(() => {
+    write_split_week()
+    expect run_command("{payroll_command} --closing 16 --detail") == CommandResult {
+      stdout: """
+        employee,month,first,last,pass,counted,limit,earlier,overtime
+        Aoki,2027-04,2027-04-13,2027-04-13,daily,9:00,8:00,0:00,1:00
+        Aoki,2027-04,2027-04-12,2027-04-16,weekly,46:00,44:00,0:00,2:00
+        Aoki,2027-05,2027-04-24,2027-04-24,daily,9:30,8:00,0:00,1:30
+        Aoki,2027-05,2027-04-12,2027-04-18,weekly,60:00,44:00,2:00,14:00
+        Baba,2027-04,2027-04-12,2027-04-16,weekly,46:00,44:00,0:00,2:00
+        Baba,2027-05,2027-04-12,2027-04-17,weekly,53:00,40:00,2:00,11:00
+        Baba,2027-05,2027-04-05,2027-04-17,period,80:00,74:17,0:00,5:43
+        Chiba,2027-04,2027-04-12,2027-04-16,weekly,46:00,40:00,0:00,6:00
+        Chiba,2027-04,2027-04-05,2027-04-16,period,80:00,68:34,0:00,11:26
+        Doi,2027-05,2027-04-14,2027-04-18,weekly,46:00,44:00,0:00,2:00
+        Doi,2027-05,2027-04-14,2027-04-25,period,76:00,68:34,0:00,7:26
+
+        """,
+    }
+  })
+}
+
+test "a split week that the closing month paid in full has no row in the next" with scenarios {
+  with_example(() => {
+    write_plant("2027-04-05", split_week_plan, [("Aoki,,", "- - - - - - -  8 6:01 10 10 10")])
+    expect run_command("{payroll_command} --closing 16 --detail") == CommandResult {
+      stdout: """
+        employee,month,first,last,pass,counted,limit,earlier,overtime
+        Aoki,2027-04,2027-04-12,2027-04-16,weekly,44:01,44:00,0:00,0:01
+
+        """,
+    }
+  })
+}
+
+test "the detail has a split short last week, under an invalid calendar" with scenarios {
+  with_example(() => {
+    write_plant("2027-04-22", "10:30 8 0 0 8 8 8  7 7 0", [("Aoki,,", "10:30 8 - - 8 8 8  8 8 4")])
+    expect run_command("{payroll_command} --closing 31 --detail") == CommandResult {
+      exit_code: 1,
+      stdout: """
+        employee,month,first,last,pass,counted,limit,earlier,overtime
+        Aoki,2027-04,2027-04-22,2027-04-22,daily,10:30,8:00,0:00,2:30
+        Aoki,2027-05,2027-04-29,2027-05-01,weekly,20:00,17:08,0:00,2:52
+
+        """,
+      stderr: """
+        workyear: the calendar isn't valid, so overtime starts at the standard day and week
+        2027-04-22: 10:30 planned in a day, over the limit of 10:00
+
+        """,
+    }
+  })
+}
+
+test "a month's rows are the same as in the whole table, however an id is quoted" with scenarios {
+  command = "{payroll_command} --closing 16{each("", " --detail")}"
+  month = each("2027-04", "2027-05")
+  with_example(() => {
+    write_split_week()
+    for name in ["staff.csv", "hours.csv"] {
+      change_file(name, "Aoki", "=1+1")
+      change_file(name, "Baba", `"黒部, 花子"`)
+    }
+
+    whole = run_command(command).stdout.lines().map(line => "{line}\n")
+    rows = whole.filter(row => csv.rows(row, ',')[0][1] == month)
+    expect rows.size >= 4
+    expect run_command("{command} --month {month}")
+      == CommandResult { stdout: whole[0] + rows.join("") }
+  })
+}

@@ -3,7 +3,8 @@ import csv
 import ./hours { format_minutes }
 import ./workyear/calendar { Breach, Calendar }
 import ./workyear/overtime { Statement, Tally }
-import ./workyear/payroll { Payslip }
+import ./workyear/paymonth { PayMonth }
+import ./workyear/payroll { Payslip, Share }
 
 pub fn describe_valid(calendar: Calendar) -> Text {
   period = calendar.agreement.period
@@ -141,9 +142,11 @@ spec fn are_totals_written(employee: Str, statement: Statement) -> Bool {
   }
 }
 
-// Totals have a row for each employee and pay month.
+// Totals have a row for each employee and pay month. Detail has one for each day, week or period
+// that gives a month some overtime.
 pub table PayLayout | header: Str {
   totals            | "employee,month,first,last,worked,daily,weekly,period,overtime,to_date"
+  detail            | "employee,month,first,last,pass,counted,limit,earlier,overtime"
 }
 
 // Returns one employee's rows of CSV for one pay month.
@@ -151,6 +154,13 @@ pub fn PayLayout.rows(self, employee: Str, payslip: Payslip) -> Text {
   var writer = csv.Writer.for_people(',', line_ending: :lf)
   match self {
     :totals => write_payslip(edit writer, employee, payslip)
+    :detail => {
+      write_shares(edit writer, employee, payslip.month, "daily", payslip.days)
+      write_shares(edit writer, employee, payslip.month, "weekly", payslip.weeks)
+      if payslip.period is some(share) {
+        write_shares(edit writer, employee, payslip.month, "period", [share])
+      }
+    }
   }
 
   writer.take_text()
@@ -169,4 +179,27 @@ fn write_payslip(edit writer: csv.Writer, employee: Str, payslip: Payslip) {
     format_minutes(payslip.overtime()),
     format_minutes(payslip.to_date()),
   ])
+}
+
+fn write_shares(
+  edit writer: csv.Writer,
+  employee: Str,
+  month: PayMonth,
+  pass: Str,
+  shares: [Share],
+) {
+  for share in shares {
+    if share.overtime() == 0 { continue }
+    writer.write_row([
+      employee,
+      "{month}",
+      "{share.tally.span.first_date()}",
+      "{share.tally.span.last_date()}",
+      pass,
+      format_minutes(share.tally.minutes),
+      format_minutes(share.tally.limit),
+      format_minutes(share.earlier),
+      format_minutes(share.overtime()),
+    ])
+  }
 }
