@@ -5,8 +5,9 @@ import server/scenarios {
 }
 import ./hours { Hours }
 import ./workyear/agreement { WeekMinutes }
-import ./workyear/clerk { Filed, add_up, file_by_day }
+import ./workyear/clerk { Filed, add_up, file_by_day, pay_by_month }
 import ./workyear/fixtures { date }
+import ./workyear/paymonth { ClosingDay }
 import ./workyear/timesheet { DayMinutes }
 
 const example_agreement: Str = embed "../example/agreement.json"
@@ -555,14 +556,15 @@ fn expect_detail_to_add_up(totals: Str, detail: Str) {
   expect listed.is_empty()
 }
 
-// Runs the command on these people's files, with and without `--detail`, and compares all that it
-// prints with the clerk's tables.
-fn expect_clerks_table(people: [Person], standard_day: Int, standard_week: Int, is_valid: Bool) {
+fn clerks_plan(is_valid: Bool) -> List<DayMinutes> {
   var planned: List<DayMinutes> = [
     600, 600, 600, 600, 600, 0, 0, 420, 420, 0, 420, 420, 0, 0, 450, 0, 0,
   ]
   if not is_valid { planned[1] = 601 }
+  planned
+}
 
+fn write_people(people: [Person], planned: [DayMinutes], standard_day: Int, standard_week: Int) {
   var calendar = "date,hours\n", hours = "employee,date,hours\n"
   for day in reverse 0..planned.size {
     calendar.add("{date_cell(day)},{time_cell(planned[day])}\n")
@@ -574,10 +576,24 @@ fn expect_clerks_table(people: [Person], standard_day: Int, standard_week: Int, 
   }
 
   var staff = "employee,joined,left\n"
+  for id, person in people {
+    staff.add("E{id},{date_cell(person.joined)},{date_cell(person.left)}\n")
+  }
+
+  change_period("2028-02-20", "2028-03-07")
+  change_standards(standard_day, standard_week)
+  write_file("calendar.csv", calendar)
+  write_file("staff.csv", staff)
+  write_file("hours.csv", hours)
+}
+
+// Runs the command on these people's files, with and without `--detail`, and compares all that it
+// prints with the clerk's tables.
+fn expect_clerks_table(people: [Person], standard_day: Int, standard_week: Int, is_valid: Bool) {
+  planned = clerks_plan(is_valid)
   var expected = "employee,first,last,worked,regular,daily,weekly,period,overtime\n"
   var expected_detail = "employee,first,last,pass,counted,limit,overtime\n"
   for id, person in people {
-    staff.add("E{id},{date_cell(person.joined)},{date_cell(person.left)}\n")
     employed = List.filled_by(planned.size, day => day).filter(day => person.is_employed(day))
     (some(first), some(last)) = (employed.first(), employed.last()) else continue
     worked = person.worked[first..last + 1]
@@ -591,11 +607,7 @@ fn expect_clerks_table(people: [Person], standard_day: Int, standard_week: Int, 
   }
 
   with_example(() => {
-    change_period("2028-02-20", "2028-03-07")
-    change_standards(standard_day, standard_week)
-    write_file("calendar.csv", calendar)
-    write_file("staff.csv", staff)
-    write_file("hours.csv", hours)
+    write_people(people, planned, standard_day, standard_week)
     outcome = run_command(overtime_command)
     expect outcome.stdout == expected
     expect outcome.exit_code == if is_valid { 0 } else { 1 }
@@ -938,4 +950,108 @@ test "a month's rows are the same as in the whole table, however an id is quoted
     expect run_command("{command} --month {month}")
       == CommandResult { stdout: whole[0] + rows.join("") }
   })
+}
+
+// Goes by the three printed tables alone, as the office would.
+fn expect_months_to_add_up(totals: Str, months: Str, detail: Str) {
+  (month_rows, detail_rows) = (csv.rows(months, ','), csv.rows(detail, ','))
+  for total in csv.rows(totals, ',')[1..] {
+    own = month_rows.filter(row => row[0] == total[0])
+    for (in_totals, in_months) in [(3, 4), (5, 5), (6, 6), (7, 7), (8, 8)] {
+      expect own.sum(row => minutes_in(row[in_months])) == minutes_in(total[in_totals])
+    }
+  }
+
+  for month in month_rows[1..] {
+    own = detail_rows.filter(row => row[..2] == month[..2])
+    for (pass, column) in [("daily", 5), ("weekly", 6), ("period", 7)] {
+      expect own.filter(row => row[4] == pass).sum(row => minutes_in(row[8]))
+        == minutes_in(month[column])
+    }
+  }
+}
+
+// Runs `payroll` on these people's files, in both layouts and for each month, and compares all that
+// it prints with the clerk's tables.
+fn expect_clerks_payroll(
+  people: [Person],
+  standard_day: Int,
+  standard_week: Int,
+  is_valid: Bool,
+  closing: ClosingDay,
+) {
+  planned = clerks_plan(is_valid)
+  closings = [min(closing, 29) - 20, 9 + closing]
+  var rows = List<Text>(), detail_rows = List<Text>(), names = Set<Text>()
+  for id, person in people {
+    employed = List.filled_by(planned.size, day => day).filter(day => person.is_employed(day))
+    (some(first), some(last)) = (employed.first(), employed.last()) else continue
+    worked = person.worked[first..last + 1]
+    var to_date = 0
+    for paid in pay_by_month(
+      planned, is_valid, first, worked, closings, standard_day, standard_week,
+    ) {
+      name = "2028-0{2 + closings.count(day => day < paid.last)}"
+      names.add(name)
+      for line in paid.lines {
+        times = [line.counted, line.limit, line.earlier, line.paid].map(time_cell).join(",")
+        detail_rows.push(
+          "E{id},{name},{date_cell(line.first)},{date_cell(line.last)},{line.pass},{times}\n"
+        )
+      }
+
+      passes = ["daily", "weekly", "period"].map(pass => paid.in_pass(pass))
+      to_date += passes.sum()
+      times = ([paid.worked] + passes + [passes.sum(), to_date]).map(time_cell).join(",")
+      rows.push("E{id},{name},{date_cell(paid.first)},{date_cell(paid.last)},{times}\n")
+    }
+  }
+
+  with_example(() => {
+    write_people(people, planned, standard_day, standard_week)
+    totals = run_command(overtime_command)
+    command = "{payroll_command} --closing {closing}"
+    expect_months_to_add_up(
+      totals.stdout,
+      run_command(command).stdout,
+      run_command("{command} --detail").stdout,
+    )
+    for (option, header, expected) in [
+      ("", "employee,month,first,last,worked,daily,weekly,period,overtime,to_date\n", rows),
+      (" --detail", "employee,month,first,last,pass,counted,limit,earlier,overtime\n", detail_rows),
+    ] {
+      expect run_command("{command}{option}")
+        == CommandResult { ..totals, stdout: header + expected.join("") }
+      for name in names {
+        expect run_command("{command}{option} --month {name}") == CommandResult {
+          ..totals,
+          stdout: header + expected.filter(row => row.contains(",{name},")).join(""),
+        }
+      }
+    }
+  })
+}
+
+test "payroll agrees with the clerk, for any staff, standard hours and closing day" (
+  people: People,
+  standard_day: StandardDay,
+  standard_week: StandardWeek,
+  is_valid: Bool,
+  closing: ClosingDay,
+) with scenarios {
+  expect_clerks_payroll(people, standard_day, standard_week, is_valid, closing)
+}
+
+// These closing dates fall on the period's first and last days, and in and at the end of each week.
+test "payroll agrees with the clerk, for every joining and leaving date" with scenarios {
+  var people = List<Person>()
+  worked: [DayMinutes; 17] = [
+    610, 600, 600, 600, 600, 45, 30, 470, 420, 480, 490, 480, 400, 60, 500, 550, 450,
+  ]
+  for joined in -1..=17 {
+    for left in joined..=17 { people.push(Person { joined, left, worked }) }
+  }
+
+  closing = ClosingDay(each(20, 24, 25, 26, 31, 3, 4, 6, 7))
+  expect_clerks_payroll(people, 7 * 60 + 45, 38 * 60 + 50, each(true, false), closing)
 }

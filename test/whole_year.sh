@@ -1,7 +1,8 @@
 #!/bin/sh
 # Runs a whole leap year for a large plant through the built program, $PROGRAM. The first 26 weeks
 # plan five days of 9 hours, and the next 26 five days of 7. Everyone works to plan, with an extra
-# hour on the first day, and every second employee leaves when the busy half ends.
+# hour on the first day, and every second employee leaves when the busy half ends. Pay months
+# close on the 20th.
 set -eu
 employees=${EMPLOYEES:-4000}
 
@@ -35,10 +36,35 @@ awk -v employees="$employees" 'BEGIN {
       date = sprintf("%d-%02d-%02d", month <= 9 ? 2027 : 2028, (month + 2) % 12 + 1, of_month)
       planned = day % 7 >= 5 || day >= 364 ? 0 : day < 182 ? 9 : 7
       print date "," planned ":00" > "calendar.csv"
+      paid_in = month + (of_month > 20)
+      for (leaves = 0; leaves <= (day < 182); leaves++) {
+        if (!first[leaves, paid_in]) first[leaves, paid_in] = date
+        last[leaves, paid_in] = date
+        worked[leaves, paid_in] += planned + (day == 0)
+      }
       for (id = 0; id < employees; id += day < 182 ? 1 : 2) {
         print "E" id "," date "," planned + (day == 0) ":00" > "hours.csv"
       }
       day++
+    }
+  }
+
+  print "employee,month,first,last,worked,daily,weekly,period,overtime,to_date" > "expected-months"
+  print "employee,month,first,last,pass,counted,limit,earlier,overtime" > "expected-shares"
+  for (id = 0; id < employees; id++) {
+    leaves = id % 2
+    for (month = 1; month <= (leaves ? 7 : 13); month++) {
+      daily = month == 1
+      period = leaves && month == 7 ? 130 : 0
+      printf "E%d,%d-%02d,%s,%s,%d:00,%d:00,0:00,%d:00,%d:00,%d:00\n", id,
+        month <= 9 ? 2027 : 2028, (month + 2) % 12 + 1, first[leaves, month], last[leaves, month],
+        worked[leaves, month], daily, period, daily + period, 1 + period > "expected-months"
+    }
+
+    print "E" id ",2027-04,2027-04-01,2027-04-01,daily,10:00,9:00,0:00,1:00" > "expected-shares"
+    if (leaves) {
+      print "E" id ",2027-10,2027-04-01,2027-09-29,period,1170:00,1040:00,0:00,130:00" \
+        > "expected-shares"
     }
   }
 }'
@@ -52,3 +78,13 @@ cmp expected out
 
 "$PROGRAM" overtime agreement.json calendar.csv staff.csv hours.csv --detail > out
 cmp expected-detail out
+
+payroll() { "$PROGRAM" payroll agreement.json calendar.csv staff.csv hours.csv --closing 20 "$@"; }
+payroll > out
+cmp expected-months out
+
+payroll --detail > out
+cmp expected-shares out
+
+payroll --month 2027-10 > out
+grep -e ^employee -e ,2027-10, expected-months | cmp - out
