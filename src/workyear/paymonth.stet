@@ -2,6 +2,7 @@
 pub module
 
 import time { Date, DayNumber, Month, YearMonth }
+import ./months { is_closing_date, pay_month_of }
 import ./span { Span }
 
 // The day of the month on which a pay month ends. A month that has no such day closes on its last.
@@ -24,21 +25,49 @@ pub PayMonth is FromText {
   }
 }
 
+pub spec fn PayMonth.number(self) -> Int { 12 * @year + @month }
+
 // Returns the pay month that has this date.
 pub fn PayMonth.of(date: Date, closing: ClosingDay) -> PayMonth {
+  claim result.number() == pay_month_of(closing, date.day_number())
+
   if date.day <= closing { return PayMonth { year: date.year, month: date.month } }
   if date.month == 12 { return PayMonth { year: date.year + 1, month: 1 } }
   PayMonth { year: date.year, month: date.month + 1 }
 }
 
 pub fn PayMonth.has_any(self, days: Span, closing: ClosingDay) -> Bool {
+  claim result == any day in days.first..=days.last { pay_month_of(closing, day) == @number() }
+
   split(days, closing).any(span => PayMonth.of(span.first_date(), closing) == self)
 }
 
 // Divides the days by pay month, earliest first. The first and the last may be only part of one.
 pub fn split(days: Span, closing: ClosingDay) -> List<Span> {
+  claim result.size > 0
+    and result[0].first == days.first
+    and result[result.size - 1].last == days.last
+  claim every index in 1..result.size { result[index].first == result[index - 1].last + 1 }
+  claim every month in result { is_one_month(days, closing, month) }
+  claim every day in days.first..=days.last {
+    any month in result { month.has(day) }
+  }
+
   var months = List<Span>(), rest = days
   loop {
+    invariant days.first <= rest.first and rest.last == days.last
+    invariant if months.is_empty() {
+      rest.first == days.first
+    } else {
+      months[0].first == days.first and months[months.size - 1].last + 1 == rest.first
+    }
+
+    invariant every index in 1..months.size { months[index].first == months[index - 1].last + 1 }
+    invariant every month in months { is_one_month(days, closing, month) }
+    invariant every day in days.first..rest.first {
+      any month in months { month.has(day) }
+    }
+
     last = end_of_first_month(rest, closing)
     months.push(Span { first: rest.first, last })
     if last == days.last { return months }
@@ -46,8 +75,25 @@ pub fn split(days: Span, closing: ClosingDay) -> List<Span> {
   }
 }
 
+// `month` is within `days`, and runs up to the next closing date or to their end.
+pub spec fn is_one_month(days: Span, closing: Int, month: Span) -> Bool {
+  days.covers(month)
+    and (month.last == days.last or is_closing_date(closing, month.last))
+    and (every day in month.first..month.last { not is_closing_date(closing, day) })
+    and every day in month.first..=month.last {
+      pay_month_of(closing, day) == pay_month_of(closing, month.first)
+    }
+}
+
 // Returns the first closing date among the days, or the last day if there's none.
 fn end_of_first_month(days: Span, closing: ClosingDay) -> DayNumber {
+  claim days.has(result)
+  claim result == days.last or is_closing_date(closing, result)
+  claim every day in days.first..result { not is_closing_date(closing, day) }
+  claim every day in days.first..=result {
+    pay_month_of(closing, day) == pay_month_of(closing, days.first)
+  }
+
   start = days.first_date()
   in_closing_month = start.plus_months(Int(start.day > closing)) else return days.last
   min(in_closing_month.with_day(closing).day_number(), days.last)
