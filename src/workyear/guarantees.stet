@@ -267,7 +267,7 @@ pub spec fn are_consecutive(tallies: [Tally], start: Int, end: Int) -> Bool {
     }
 }
 
-spec fn worked_on(sheet: Timesheet, day: Int) -> Int {
+pub spec fn worked_on(sheet: Timesheet, day: Int) -> Int {
   if sheet.entries.get(day - sheet.span.first) is some(some(minutes)) { minutes } else { 0 }
 }
 
@@ -275,12 +275,12 @@ spec fn planned_on(calendar: Calendar, day: Int) -> Int {
   calendar.planned.get(day - calendar.agreement.period.first) else 0
 }
 
-spec fn planned_for(calendar: Calendar, span: Span) -> Int {
+pub spec fn planned_for(calendar: Calendar, span: Span) -> Int {
   part(calendar.planned, calendar.agreement.period, span).sum()
 }
 
 // Given an item for each day of `whole`, returns those for the days of `span`.
-spec fn part<T: Exact>(items: [T], whole: Span, span: Span) -> [T] {
+pub spec fn part<T: Exact>(items: [T], whole: Span, span: Span) -> [T] {
   start = span.first - whole.first
   end = span.last + 1 - whole.first
   if 0 <= start <= end <= items.size { items[start..end] } else { [] }
@@ -334,7 +334,7 @@ proof fn regular_time_is_no_more(lower: [Tally], higher: [Tally]) {
 }
 
 // Which days each weekly tally has depends only on the period and the days employed.
-proof fn weeks_are_the_calendars(
+pub proof fn weeks_are_the_calendars(
   calendar: Calendar,
   is_valid: Bool,
   employed: Span,

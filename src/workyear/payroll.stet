@@ -3,10 +3,13 @@ pub module
 
 import time { Date, DayNumber }
 import ./calendar { Calendar }
+import ./guarantees
+import ./monthly
 import ./overtime { Statement, Tally, limit_for }
 import ./paymonth { ClosingDay, PayMonth }
 import ./span { Span }
 import ./timesheet { Timesheet }
+import ./validity { keeps_agreement }
 
 // What a month pays for a day, a week or the period. That's the tally's overtime, less what an
 // earlier month paid for it. Only a week that's split by a closing date is paid by two months.
@@ -48,12 +51,30 @@ pub fn settle(
   left: Date?,
   closing: ClosingDay,
 ) -> List<Payslip> {
+  claim succeeds
+    == (calendar.agreement.days_employed(joined, left) is some(span)
+      and guarantees.is_all_within(sheet, span))
+  claim if succeeds {
+    any overtime.settle(_, _, _, _) returned statement {
+      statement.period.span == calendar.agreement.days_employed(joined, left)
+        and guarantees.is_statement(calendar, sheet, statement)
+        and monthly.is_payroll(calendar, statement, closing, result)
+    }
+  }
+
   statement = overtime.settle(calendar, sheet, joined, left)
   employed = statement.period.span
   is_valid = calendar.is_valid()
 
   var payslips = List<Payslip>()
-  for span in paymonth.split(employed, closing) {
+  months = paymonth.split(employed, closing)
+  for done, span in months {
+    invariant payslips.size == done
+    invariant every index, slip in payslips { slip.span == months[index] }
+    invariant every slip in payslips { monthly.is_payslip(calendar, statement, closing, slip) }
+    invariant done == 0 or payslips[0].earlier == 0
+    invariant every index in 1..done { monthly.follows(payslips[index], payslips[index - 1]) }
+
     payslips.push(Payslip {
       month: PayMonth.of(span.first_date(), closing),
       span,
@@ -80,6 +101,18 @@ fn share_weeks(
   statement: Statement,
   month: Span,
 ) -> List<Share> {
+  proved require is_valid == keeps_agreement(calendar.agreement, calendar.planned)
+  proved require calendar.agreement.period.covers(statement.period.span)
+    and statement.period.span.covers(month)
+  proved require guarantees.is_weekly_pass(
+    calendar, is_valid, statement.period.span, statement.days, statement.weeks,
+  )
+  claim monthly.are_week_shares(calendar, statement, month, result)
+
+  proof guarantees.weeks_are_the_calendars(
+    calendar, is_valid, statement.period.span, statement.days, statement.weeks,
+  )
+
   start = calendar.agreement.period.week_of(statement.period.span.first).first
   statement.weeks[(month.first - start) / 7..(month.last - start) / 7 + 1].map(week => Share {
     tally: week_up_to(calendar, is_valid, statement, week, month.last),
@@ -101,6 +134,16 @@ fn week_up_to(
   week: Tally,
   closing_date: DayNumber,
 ) -> Tally {
+  proved require is_valid == keeps_agreement(calendar.agreement, calendar.planned)
+  claim if week.span.last <= closing_date {
+    result == week
+  } else {
+    result.span.first == week.span.first
+      and result.span.last == closing_date
+      and result.minutes == monthly.counted_by(statement, week, closing_date)
+      and result.limit == monthly.limit_for_staying(calendar, week.span.first)
+  }
+
   if week.span.last <= closing_date { return week }
 
   span = Span { first: week.span.first, last: closing_date }
