@@ -3,13 +3,83 @@
 // holds for all that it returns. Nothing here runs. The definitions are kept apart from
 // payroll.stet so that one slip can't change both.
 import ./calendar { Calendar }
-import ./guarantees { part }
+import ./guarantees { is_statement, part, weeks_are_the_calendars }
 import ./months { pay_month_of }
 import ./overtime { Statement, Tally }
 import ./paymonth { is_one_month }
 import ./payroll { Payslip, Share }
 import ./span { Span }
+import ./timesheet { Timesheet }
 import ./validity { keeps_agreement }
+
+pub proof fn months_add_up_to_the_totals(
+  calendar: Calendar,
+  sheet: Timesheet,
+  statement: Statement,
+  closing: Int,
+  payslips: [Payslip],
+) {
+  require is_statement(calendar, sheet, statement),
+    is_payroll(calendar, statement, closing, payslips)
+  claim payslips.sum(slip => time_on(slip)) == statement.worked()
+  claim payslips.sum(slip => paid(slip.days)) == statement.daily_overtime()
+  claim payslips.sum(slip => paid(slip.weeks)) == statement.weekly_overtime()
+  claim payslips.sum(slip => paid_for_period(slip)) == statement.period_overtime()
+
+  first_months_add_up(calendar, sheet, statement, closing, payslips, payslips.size)
+  weeks_are_the_calendars(
+    calendar,
+    keeps_agreement(calendar.agreement, calendar.planned),
+    statement.period.span,
+    statement.days,
+    statement.weeks,
+  )
+  prove every week in statement.weeks {
+    due_by(calendar, statement, week, statement.period.span.last) == week.overtime()
+  }
+}
+
+// No month takes back what an earlier one paid.
+pub proof fn no_figure_is_negative(
+  calendar: Calendar,
+  sheet: Timesheet,
+  statement: Statement,
+  closing: Int,
+  payslips: [Payslip],
+) {
+  require is_statement(calendar, sheet, statement),
+    is_payroll(calendar, statement, closing, payslips)
+  claim every slip in payslips { has_no_negative_figure(slip) and slip.earlier >= 0 }
+
+  prove every slip in payslips { has_no_negative_figure(slip) } by {
+    nothing_is_taken_back(calendar, sheet, statement, closing, slip)
+  }
+
+  prove every index in 0..payslips.size { payslips[index].earlier >= 0 } by {
+    earlier_is_the_sum(calendar, statement, closing, payslips, index)
+  }
+}
+
+// The rules above are about shares, and this ties them to the figures that are reported.
+pub proof fn each_figure_is_from_its_own_shares(
+  calendar: Calendar,
+  statement: Statement,
+  closing: Int,
+  payslips: [Payslip],
+  index: Int,
+) {
+  require is_payroll(calendar, statement, closing, payslips), 0 <= index < payslips.size
+
+  spec slip = payslips[index]
+  claim slip.worked() == time_on(slip)
+  claim slip.daily_overtime() == paid(slip.days)
+  claim slip.weekly_overtime() == paid(slip.weeks)
+  claim slip.period_overtime() == paid_for_period(slip)
+  claim slip.overtime() == overtime_on(slip)
+  claim slip.to_date() == payslips[..index + 1].sum(month => overtime_on(month))
+
+  earlier_is_the_sum(calendar, statement, closing, payslips, index)
+}
 
 // Each day of employment is on one payslip, and they're in order.
 pub spec fn is_payroll(
@@ -130,6 +200,28 @@ pub spec fn overtime_on(slip: Payslip) -> Int {
   paid(slip.days) + paid(slip.weeks) + paid_for_period(slip)
 }
 
+spec fn time_on(slip: Payslip) -> Int { slip.days.sum(day => day.tally.minutes) }
+
+spec fn has_no_negative_figure(slip: Payslip) -> Bool {
+  (every share in slip.days { share.overtime() >= 0 })
+    and (every share in slip.weeks { share.overtime() >= 0 })
+    and time_on(slip) >= 0
+    and paid(slip.days) >= 0
+    and paid(slip.weeks) >= 0
+    and paid_for_period(slip) >= 0
+}
+
+// What all the months up to a closing date, or the person's last day, pay for a week.
+spec fn due_by(calendar: Calendar, statement: Statement, week: Tally, day: Int) -> Int {
+  if day < week.span.first {
+    0
+  } else if day < week.span.last {
+    over_by(calendar, statement, week, day)
+  } else {
+    week.overtime()
+  }
+}
+
 spec fn paid(shares: [Share]) -> Int { shares.sum(share => share.overtime()) }
 
 spec fn paid_for_period(slip: Payslip) -> Int {
@@ -138,4 +230,158 @@ spec fn paid_for_period(slip: Payslip) -> Int {
 
 spec fn between<T: Exact>(items: [T], start: Int, end: Int) -> [T] {
   if 0 <= start <= end <= items.size { items[start..end] } else { [] }
+}
+
+proof fn first_months_add_up(
+  calendar: Calendar,
+  sheet: Timesheet,
+  statement: Statement,
+  closing: Int,
+  payslips: [Payslip],
+  count: Int,
+) {
+  require is_statement(calendar, sheet, statement),
+    is_payroll(calendar, statement, closing, payslips)
+  require 0 <= count <= payslips.size
+
+  spec employed = statement.period.span
+  spec last = if count == 0 { employed.first - 1 } else { payslips[count - 1].span.last }
+  spec days = statement.days[..last + 1 - employed.first]
+  claim payslips[..count].sum(slip => time_on(slip)) == days.sum(day => day.minutes)
+  claim payslips[..count].sum(slip => paid(slip.days)) == days.sum(day => day.overtime())
+  claim payslips[..count].sum(slip => paid(slip.weeks))
+    == statement.weeks.sum(week => due_by(calendar, statement, week, last))
+  claim payslips[..count].sum(slip => paid_for_period(slip))
+    == if last == employed.last { statement.period.overtime() } else { 0 }
+
+  if count > 0 {
+    spec slip = payslips[count - 1]
+    first_months_add_up(calendar, sheet, statement, closing, payslips, count - 1)
+    whole_shares_add_up(slip.days, part(statement.days, employed, slip.span))
+    week_shares_add_up(calendar, sheet, statement, slip.span, slip.weeks, statement.weeks.size)
+  } else {
+    prove every week in statement.weeks { due_by(calendar, statement, week, last) == 0 }
+  }
+}
+
+proof fn whole_shares_add_up(shares: [Share], tallies: [Tally]) {
+  require are_whole(shares, tallies)
+  claim shares.sum(share => share.tally.minutes) == tallies.sum(tally => tally.minutes)
+  claim paid(shares) == tallies.sum(tally => tally.overtime())
+
+  if not shares.is_empty() {
+    whole_shares_add_up(shares[..shares.size - 1], tallies[..shares.size - 1])
+  }
+}
+
+// For each of the first `count` weeks, the month pays what became due during it.
+proof fn week_shares_add_up(
+  calendar: Calendar,
+  sheet: Timesheet,
+  statement: Statement,
+  month: Span,
+  shares: [Share],
+  count: Int,
+) {
+  require is_statement(calendar, sheet, statement), statement.period.span.covers(month)
+  require are_week_shares(calendar, statement, month, shares), 0 <= count <= statement.weeks.size
+
+  spec start = week_index(calendar, statement, month.first)
+  claim statement.weeks[..count].sum(week => due_by(calendar, statement, week, month.last))
+    == statement.weeks[..count].sum(week => due_by(calendar, statement, week, month.first - 1))
+      + paid(shares[..min(max(count - start, 0), shares.size)])
+  claim start + shares.size <= statement.weeks.size
+
+  weeks_are_the_calendars(
+    calendar,
+    keeps_agreement(calendar.agreement, calendar.planned),
+    statement.period.span,
+    statement.days,
+    statement.weeks,
+  )
+  if count > 0 {
+    week_shares_add_up(calendar, sheet, statement, month, shares, count - 1)
+    spec week = statement.weeks[count - 1]
+    prove due_by(calendar, statement, week, month.last)
+        - due_by(calendar, statement, week, month.first - 1)
+      == if start <= count - 1 < start + shares.size {
+        shares[count - 1 - start].overtime()
+      } else {
+        0
+      }
+  }
+}
+
+proof fn nothing_is_taken_back(
+  calendar: Calendar,
+  sheet: Timesheet,
+  statement: Statement,
+  closing: Int,
+  slip: Payslip,
+) {
+  require is_statement(calendar, sheet, statement), is_payslip(calendar, statement, closing, slip)
+  claim has_no_negative_figure(slip)
+
+  weeks_are_the_calendars(
+    calendar,
+    keeps_agreement(calendar.agreement, calendar.planned),
+    statement.period.span,
+    statement.days,
+    statement.weeks,
+  )
+  spec start = week_index(calendar, statement, slip.span.first)
+  prove every index in 0..slip.weeks.size { slip.weeks[index].overtime() >= 0 } by {
+    what_is_over_stays_over(
+      calendar,
+      statement,
+      statement.weeks[start + index],
+      slip.span.first - 1,
+      slip.span.last,
+    )
+  }
+}
+
+// A week's time only grows, and leaving before its end can only lower its limit.
+proof fn what_is_over_stays_over(
+  calendar: Calendar,
+  statement: Statement,
+  week: Tally,
+  day: Int,
+  later: Int,
+) {
+  spec employed = statement.period.span
+
+  require calendar.agreement.period.covers(employed),
+    statement.days.size == employed.size(),
+    day <= later
+  require guarantees.is_week_tally(
+    calendar,
+    keeps_agreement(calendar.agreement, calendar.planned),
+    employed,
+    statement.days,
+    week,
+  )
+
+  claim due_by(calendar, statement, week, day) <= due_by(calendar, statement, week, later)
+
+  prove week.limit <= limit_for_staying(calendar, week.span.first)
+  if week.span.first <= day < week.span.last {
+    prove counted_by(statement, week, day)
+      <= counted_by(statement, week, min(later, week.span.last))
+  }
+}
+
+proof fn earlier_is_the_sum(
+  calendar: Calendar,
+  statement: Statement,
+  closing: Int,
+  payslips: [Payslip],
+  index: Int,
+) {
+  require is_payroll(calendar, statement, closing, payslips), 0 <= index < payslips.size
+  claim payslips[index].earlier == payslips[..index].sum(slip => overtime_on(slip))
+
+  if index > 0 {
+    earlier_is_the_sum(calendar, statement, closing, payslips, index - 1)
+  }
 }
