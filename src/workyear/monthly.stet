@@ -3,14 +3,38 @@
 // holds for all that it returns. Nothing here runs. The definitions are kept apart from
 // payroll.stet so that one slip can't change both.
 import ./calendar { Calendar }
-import ./guarantees { is_statement, part, weeks_are_the_calendars }
-import ./months { pay_month_of }
+import ./guarantees { is_statement, part, weeks_are_the_calendars, worked_on }
+import ./months { is_closing_date, pay_month_of }
 import ./overtime { Statement, Tally }
 import ./paymonth { is_one_month }
 import ./payroll { Payslip, Share }
 import ./span { Span }
 import ./timesheet { Timesheet }
 import ./validity { keeps_agreement }
+
+// Two runs that were given the same hours and employment up to a closing date have the same
+// payslips up to it, whatever either was given for the days after.
+pub proof fn a_closed_month_never_changes(
+  calendar: Calendar,
+  closing: Int,
+  closing_date: Int,
+  one: Run,
+  other: Run,
+) {
+  require is_run(calendar, closing, one), is_run(calendar, closing, other)
+  require is_closing_date(closing, closing_date), agree_up_to(closing_date, one, other)
+  claim every index, slip in one.payslips {
+    if slip.span.first <= closing_date { other.payslips.get(index) == slip }
+  }
+
+  prove every index in 0..one.payslips.size {
+    if one.payslips[index].span.first <= closing_date {
+      other.payslips.get(index) == one.payslips[index]
+    }
+  } by {
+    payslip_is_the_same(calendar, closing, closing_date, one, other, index)
+  }
+}
 
 pub proof fn months_add_up_to_the_totals(
   calendar: Calendar,
@@ -79,6 +103,25 @@ pub proof fn each_figure_is_from_its_own_shares(
   claim slip.to_date() == payslips[..index + 1].sum(month => overtime_on(month))
 
   earlier_is_the_sum(calendar, statement, closing, payslips, index)
+}
+
+// One call of `payroll.settle`, with the statement that it sorted into months.
+pub spec data Run { sheet: Timesheet, statement: Statement, payslips: List<Payslip> }
+
+pub spec fn is_run(calendar: Calendar, closing: Int, run: Run) -> Bool {
+  is_statement(calendar, run.sheet, run.statement)
+    and is_payroll(calendar, run.statement, closing, run.payslips)
+}
+
+// The runs have the same hours up to this day. They have the same first day of employment, unless
+// both are later than this one, and likewise the same last.
+pub spec fn agree_up_to(day: Int, one: Run, other: Run) -> Bool {
+  (employed, other_employed) = (one.statement.period.span, other.statement.period.span)
+  min(employed.first, day + 1) == min(other_employed.first, day + 1)
+    and min(employed.last, day + 1) == min(other_employed.last, day + 1)
+    and every earlier in employed.first..=day {
+      worked_on(one.sheet, earlier) == worked_on(other.sheet, earlier)
+    }
 }
 
 // Each day of employment is on one payslip, and they're in order.
@@ -384,4 +427,169 @@ proof fn earlier_is_the_sum(
   if index > 0 {
     earlier_is_the_sum(calendar, statement, closing, payslips, index - 1)
   }
+}
+
+proof fn payslip_is_the_same(
+  calendar: Calendar,
+  closing: Int,
+  closing_date: Int,
+  one: Run,
+  other: Run,
+  index: Int,
+) {
+  require is_run(calendar, closing, one), is_run(calendar, closing, other)
+  require is_closing_date(closing, closing_date), agree_up_to(closing_date, one, other)
+  require 0 <= index < one.payslips.size
+
+  spec slip = one.payslips[index]
+  claim if slip.span.first <= closing_date {
+    index < other.payslips.size and other.payslips[index] == slip
+  }
+
+  if slip.span.first <= closing_date {
+    if index > 0 {
+      payslip_is_the_same(calendar, closing, closing_date, one, other, index - 1)
+    }
+
+    prove index < other.payslips.size
+    spec twin = other.payslips[index]
+    prove twin.span.first == slip.span.first and twin.earlier == slip.earlier
+    prove slip.span.last <= closing_date and twin.span.last <= closing_date
+    prove twin.span == slip.span
+    prove twin.month == slip.month
+
+    days_are_the_same(calendar, closing_date, one, other)
+    prove every day in 0..slip.days.size { twin.days[day] == slip.days[day] }
+    prove twin.days == slip.days
+
+    prove twin.weeks.size == slip.weeks.size
+    prove every week in 0..slip.weeks.size { twin.weeks[week] == slip.weeks[week] } by {
+      share_is_the_same(calendar, closing_date, one, other, slip.span, slip.weeks, twin.weeks, week)
+    }
+
+    prove twin.weeks == slip.weeks
+
+    if slip.period is not none { period_is_the_same(calendar, closing_date, one, other) }
+    prove twin.period == slip.period
+  }
+}
+
+spec fn have_same_start(calendar: Calendar, day: Int, one: Run, other: Run) -> Bool {
+  is_statement(calendar, one.sheet, one.statement)
+    and is_statement(calendar, other.sheet, other.statement)
+    and agree_up_to(day, one, other)
+    and one.statement.period.span.first <= day
+}
+
+proof fn days_are_the_same(calendar: Calendar, day: Int, one: Run, other: Run) {
+  require have_same_start(calendar, day, one, other)
+
+  spec count = min(day + 1 - one.statement.period.span.first, one.statement.days.size)
+  claim count <= other.statement.days.size
+  claim every index in 0..count { one.statement.days[index] == other.statement.days[index] }
+}
+
+proof fn time_is_the_same(
+  calendar: Calendar,
+  day: Int,
+  one: Run,
+  other: Run,
+  start: Int,
+  end: Int,
+) {
+  require have_same_start(calendar, day, one, other)
+  require 0
+    <= start
+    <= end
+    <= min(day + 1 - one.statement.period.span.first, one.statement.days.size)
+  claim between(one.statement.days, start, end).sum(tally => tally.regular())
+    == between(other.statement.days, start, end).sum(tally => tally.regular())
+
+  days_are_the_same(calendar, day, one, other)
+  prove one.statement.days[start..end] == other.statement.days[start..end]
+}
+
+// A week starts on the same day in both runs, and has the same tally if it has ended by `day`.
+proof fn week_is_the_same(calendar: Calendar, day: Int, one: Run, other: Run, index: Int) {
+  require have_same_start(calendar, day, one, other)
+  require 0 <= index < min(one.statement.weeks.size, other.statement.weeks.size)
+
+  spec week = one.statement.weeks[index]
+  spec twin = other.statement.weeks[index]
+  claim twin.span.first == week.span.first
+  claim if min(week.span.last, twin.span.last) <= day { twin == week }
+
+  spec is_valid = keeps_agreement(calendar.agreement, calendar.planned)
+  spec employed = one.statement.period.span
+  weeks_are_the_calendars(calendar, is_valid, employed, one.statement.days, one.statement.weeks)
+  weeks_are_the_calendars(
+    calendar, is_valid, other.statement.period.span, other.statement.days, other.statement.weeks,
+  )
+  if min(week.span.last, twin.span.last) <= day {
+    prove twin.span == week.span
+    time_is_the_same(
+      calendar,
+      day,
+      one,
+      other,
+      week.span.first - employed.first,
+      week.span.last + 1 - employed.first,
+    )
+    prove twin.minutes == week.minutes
+    prove twin.limit == week.limit
+  }
+}
+
+proof fn share_is_the_same(
+  calendar: Calendar,
+  day: Int,
+  one: Run,
+  other: Run,
+  month: Span,
+  shares: [Share],
+  twins: [Share],
+  index: Int,
+) {
+  require have_same_start(calendar, day, one, other)
+  require one.statement.period.span.covers(month), month.last <= day, 0 <= index < shares.size
+  require are_week_shares(calendar, one.statement, month, shares),
+    are_week_shares(calendar, other.statement, month, twins)
+  claim twins[index] == shares[index]
+
+  spec first = one.statement.period.span.first
+  spec number = week_index(calendar, one.statement, month.first) + index
+  prove week_index(calendar, other.statement, month.first) + index == number
+  prove 0 <= number < min(one.statement.weeks.size, other.statement.weeks.size)
+  spec week = one.statement.weeks[number]
+  spec twin = other.statement.weeks[number]
+  prove is_week_share(calendar, one.statement, month, week, shares[index])
+  prove is_week_share(calendar, other.statement, month, twin, twins[index])
+  week_is_the_same(calendar, day, one, other, number)
+  prove first <= week.span.first
+  if week.span.first <= month.last {
+    time_is_the_same(calendar, day, one, other, week.span.first - first, month.last + 1 - first)
+  }
+
+  if week.span.first < month.first {
+    time_is_the_same(calendar, day, one, other, week.span.first - first, month.first - first)
+  }
+}
+
+proof fn period_is_the_same(calendar: Calendar, day: Int, one: Run, other: Run) {
+  require have_same_start(calendar, day, one, other), one.statement.period.span.last <= day
+  claim one.statement.period == other.statement.period
+
+  days_are_the_same(calendar, day, one, other)
+  spec is_valid = keeps_agreement(calendar.agreement, calendar.planned)
+  spec employed = one.statement.period.span
+  prove other.statement.period.span == employed
+  weeks_are_the_calendars(calendar, is_valid, employed, one.statement.days, one.statement.weeks)
+  weeks_are_the_calendars(calendar, is_valid, employed, other.statement.days, other.statement.weeks)
+  prove every index in 0..one.statement.weeks.size {
+    one.statement.weeks[index] == other.statement.weeks[index]
+  } by {
+    week_is_the_same(calendar, day, one, other, index)
+  }
+
+  prove one.statement.weeks == other.statement.weeks
 }
