@@ -7,7 +7,7 @@ import ./report
 import ./workyear/calendar { Calendar }
 import ./workyear/overtime
 import ./workyear/paymonth { ClosingDay, PayMonth }
-import ./workyear/payroll
+import ./workyear/payroll { Payslip }
 import ./workyear/timesheet { Timesheet }
 
 // No calendar is judged, and nobody is settled, by standard hours that are over the ceilings.
@@ -79,6 +79,8 @@ fn load_calendar(agreement_file: cli.File, calendar_file: cli.File) -> Calendar 
     any input.read_agreement(_) returned written { result.agreement == written }
       and any input.read_calendar(_, _) returned calendar { result == calendar }
   }
+
+  claim if succeeds { input.has_lawful_standards(result.agreement) }
 
   agreement = load(agreement_file, text => input.read_agreement(text))
   load(calendar_file, text => input.read_calendar(text, agreement))
@@ -162,6 +164,36 @@ fn report_overtime(options: Overtime) -> Outcome {
 }
 
 fn report_payroll(options: Payroll) -> Outcome {
+  // The payslips are from that person's filled timesheet and dates, under the calendar that was
+  // read and the closing day that was asked for.
+  claim before selected_rows(_, employee, payslips, _) {
+    any payroll.settle(calendar, sheet, joined, left, closing) returned settled {
+      settled == payslips
+        and closing == options.closing
+        and any load_calendar returned loaded { loaded == calendar }
+        and is_filled_sheet(employee, sheet)
+        and input.is_listed(
+          calendar.agreement,
+          employee,
+          calendar.agreement.days_employed(joined, left),
+        )
+    }
+  }
+
+  claim before report.PayLayout.rows(layout, _, payslip) {
+    (layout == :detail) == options.detail
+      and (if options.month is some(month) { payslip.month == month })
+  }
+
+  // Nobody who was employed is left out.
+  claim if succeeds {
+    any input.Staff.read_hours(staff, _) returned _ {
+      every employee, person in staff.people {
+        person.sheet is none or is_paid(employee, options.month)
+      }
+    }
+  }
+
   calendar = load_calendar(options.agreement, options.calendar)
   period = calendar.agreement.period
   if options.month is some(month) and not month.has_any(period, options.closing) {
@@ -176,6 +208,10 @@ fn report_payroll(options: Payroll) -> Outcome {
   layout: report.PayLayout = if options.detail { :detail } else { :totals }
   var output = "{layout.header}\n"
   for employee, person in staff.people {
+    invariant every id, listed in staff.people {
+      _rest.has(id) or listed.sheet is none or is_paid(id, options.month)
+    }
+
     sheet = person.sheet else continue
     payslips = payroll.settle(
       calendar,
@@ -187,15 +223,33 @@ fn report_payroll(options: Payroll) -> Outcome {
       panic("the staff list and the hours were checked as they were read")
     }
 
-    for payslip in payslips {
-      if options.month is none or options.month == payslip.month {
-        output.add(layout.rows(employee, payslip))
-      }
-    }
+    output.add(selected_rows(layout, employee, payslips, options.month))
   }
 
   print(output)
   warn_if_invalid(calendar)
+}
+
+// Returns the rows for one month, or for all of them if `month` is none.
+fn selected_rows(
+  layout: report.PayLayout,
+  employee: Str,
+  payslips: [Payslip],
+  month: PayMonth?,
+) -> Text {
+  claim every payslip in payslips {
+    (month is some(asked) and asked != payslip.month)
+      or any report.PayLayout.rows(_, reported, written) returned _ {
+        reported == employee and written == payslip
+      }
+  }
+
+  var rows = ""
+  for payslip in payslips {
+    if month is none or month == payslip.month { rows.add(layout.rows(employee, payslip)) }
+  }
+
+  rows
 }
 
 fn warn_if_invalid(calendar: Calendar) -> Outcome {
@@ -216,6 +270,10 @@ spec fn is_filled_sheet(employee: Str, sheet: Timesheet) -> Bool {
 
 spec fn is_reported(employee: Str) -> Bool {
   any report.Layout.rows(_, reported, _) returned _ { reported == employee }
+}
+
+spec fn is_paid(employee: Str, month: PayMonth?) -> Bool {
+  any selected_rows(_, reported, _, asked) returned _ { reported == employee and asked == month }
 }
 
 fn run(command: Command) -> Outcome {

@@ -151,6 +151,22 @@ pub table PayLayout | header: Str {
 
 // Returns one employee's rows of CSV for one pay month.
 pub fn PayLayout.rows(self, employee: Str, payslip: Payslip) -> Text {
+  // The detail has a row for each share with overtime, and no more rows than that. Each pass's
+  // figure is the sum of the same shares, so the two layouts agree.
+  claim if self == :detail {
+    are_shares_written(employee, payslip.month, "daily", payslip.days)
+      and are_shares_written(employee, payslip.month, "weekly", payslip.weeks)
+      and are_shares_written(employee, payslip.month, "period", period_shares(payslip))
+      and csv.Writer.write_row.calls.size
+        == count_paying(payslip.days)
+          + count_paying(payslip.weeks)
+          + count_paying(period_shares(payslip))
+  }
+
+  claim if self == :totals {
+    csv.Writer.write_row.calls.size == 1 and is_payslip_written(employee, payslip)
+  }
+
   var writer = csv.Writer.for_people(',', line_ending: :lf)
   match self {
     :totals => write_payslip(edit writer, employee, payslip)
@@ -188,7 +204,12 @@ fn write_shares(
   pass: Str,
   shares: [Share],
 ) {
-  for share in shares {
+  claim are_shares_written(employee, month, pass, shares)
+  claim csv.Writer.write_row.calls.size == count_paying(shares)
+
+  for done, share in shares {
+    invariant csv.Writer.write_row.calls.size == count_paying(shares[..done])
+
     if share.overtime() == 0 { continue }
     writer.write_row([
       employee,
@@ -201,5 +222,45 @@ fn write_shares(
       format_minutes(share.earlier),
       format_minutes(share.overtime()),
     ])
+  }
+}
+
+spec fn period_shares(payslip: Payslip) -> [Share] {
+  if payslip.period is some(share) { [share] } else { [] }
+}
+
+spec fn count_paying(shares: [Share]) -> Int { shares.count(share => share.overtime() > 0) }
+
+// Each of the shares that has overtime was written as a row, with its month, dates and figures.
+spec fn are_shares_written(employee: Str, month: PayMonth, pass: Str, shares: [Share]) -> Bool {
+  every share in shares {
+    share.overtime() <= 0 or any csv.Writer.write_row(_, cells) returned _ {
+      cells.size == 9
+        and cells[0] == employee
+        and cells[1] == "{month}"
+        and cells[2] == "{share.tally.span.first_date()}"
+        and cells[3] == "{share.tally.span.last_date()}"
+        and cells[4] == pass
+        and cells[5] == format_minutes(share.tally.minutes)
+        and cells[6] == format_minutes(share.tally.limit)
+        and cells[7] == format_minutes(share.earlier)
+        and cells[8] == format_minutes(share.tally.minutes - share.tally.limit - share.earlier)
+    }
+  }
+}
+
+spec fn is_payslip_written(employee: Str, payslip: Payslip) -> Bool {
+  any csv.Writer.write_row(_, cells) returned _ {
+    cells.size == 10
+      and cells[0] == employee
+      and cells[1] == "{payslip.month}"
+      and cells[2] == "{payslip.span.first_date()}"
+      and cells[3] == "{payslip.span.last_date()}"
+      and cells[4] == format_minutes(payslip.worked())
+      and cells[5] == format_minutes(payslip.daily_overtime())
+      and cells[6] == format_minutes(payslip.weekly_overtime())
+      and cells[7] == format_minutes(payslip.period_overtime())
+      and cells[8] == format_minutes(payslip.overtime())
+      and cells[9] == format_minutes(payslip.to_date())
   }
 }
