@@ -51,13 +51,6 @@ pub proof fn months_add_up_to_the_totals(
   claim payslips.sum(slip => paid_for_period(slip)) == statement.period_overtime()
 
   first_months_add_up(calendar, sheet, statement, closing, payslips, payslips.size)
-  weeks_are_the_calendars(
-    calendar,
-    keeps_agreement(calendar.agreement, calendar.planned),
-    statement.period.span,
-    statement.days,
-    statement.weeks,
-  )
   prove every week in statement.weeks {
     due_by(calendar, statement, week, statement.period.span.last) == week.overtime()
   }
@@ -77,10 +70,6 @@ pub proof fn no_figure_is_negative(
 
   prove every slip in payslips { has_no_negative_figure(slip) } by {
     nothing_is_taken_back(calendar, sheet, statement, closing, slip)
-  }
-
-  prove every index in 0..payslips.size { payslips[index].earlier >= 0 } by {
-    earlier_is_the_sum(calendar, statement, closing, payslips, index)
   }
 }
 
@@ -504,9 +493,6 @@ proof fn time_is_the_same(
     <= min(day + 1 - one.statement.period.span.first, one.statement.days.size)
   claim between(one.statement.days, start, end).sum(tally => tally.regular())
     == between(other.statement.days, start, end).sum(tally => tally.regular())
-
-  days_are_the_same(calendar, day, one, other)
-  prove one.statement.days[start..end] == other.statement.days[start..end]
 }
 
 // A week starts on the same day in both runs, and has the same tally if it has ended by `day`.
@@ -535,8 +521,6 @@ proof fn week_is_the_same(calendar: Calendar, day: Int, one: Run, other: Run, in
       week.span.first - employed.first,
       week.span.last + 1 - employed.first,
     )
-    prove twin.minutes == week.minutes
-    prove twin.limit == week.limit
   }
 }
 
@@ -558,12 +542,7 @@ proof fn share_is_the_same(
 
   spec first = one.statement.period.span.first
   spec number = week_index(calendar, one.statement, month.first) + index
-  prove week_index(calendar, other.statement, month.first) + index == number
-  prove 0 <= number < min(one.statement.weeks.size, other.statement.weeks.size)
   spec week = one.statement.weeks[number]
-  spec twin = other.statement.weeks[number]
-  prove is_week_share(calendar, one.statement, month, week, shares[index])
-  prove is_week_share(calendar, other.statement, month, twin, twins[index])
   week_is_the_same(calendar, day, one, other, number)
   prove first <= week.span.first
   if week.span.first <= month.last {
@@ -579,10 +558,8 @@ proof fn period_is_the_same(calendar: Calendar, day: Int, one: Run, other: Run) 
   require have_same_start(calendar, day, one, other), one.statement.period.span.last <= day
   claim one.statement.period == other.statement.period
 
-  days_are_the_same(calendar, day, one, other)
   spec is_valid = keeps_agreement(calendar.agreement, calendar.planned)
   spec employed = one.statement.period.span
-  prove other.statement.period.span == employed
   weeks_are_the_calendars(calendar, is_valid, employed, one.statement.days, one.statement.weeks)
   weeks_are_the_calendars(calendar, is_valid, employed, other.statement.days, other.statement.weeks)
   prove every index in 0..one.statement.weeks.size {
@@ -590,6 +567,4 @@ proof fn period_is_the_same(calendar: Calendar, day: Int, one: Run, other: Run) 
   } by {
     week_is_the_same(calendar, day, one, other, index)
   }
-
-  prove one.statement.weeks == other.statement.weeks
 }

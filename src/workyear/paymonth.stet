@@ -56,14 +56,6 @@ pub fn split(days: Span, closing: ClosingDay) -> List<Span> {
   var months = List<Span>(), rest = days
   loop {
     invariant days.first <= rest.first and rest.last == days.last
-    invariant if months.is_empty() {
-      rest.first == days.first
-    } else {
-      months[0].first == days.first and months[months.size - 1].last + 1 == rest.first
-    }
-
-    invariant every index in 1..months.size { months[index].first == months[index - 1].last + 1 }
-    invariant every month in months { is_one_month(days, closing, month) }
     invariant every day in days.first..rest.first {
       any month in months { month.has(day) }
     }
