@@ -275,7 +275,7 @@ spec fn planned_on(calendar: Calendar, day: Int) -> Int {
   calendar.planned.get(day - calendar.agreement.period.first) else 0
 }
 
-pub spec fn planned_for(calendar: Calendar, span: Span) -> Int {
+spec fn planned_for(calendar: Calendar, span: Span) -> Int {
   part(calendar.planned, calendar.agreement.period, span).sum()
 }
 
