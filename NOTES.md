@@ -55,8 +55,8 @@ from the text. A labor specialist should confirm the rules below before anyone i
   and `to_date` starts again with the new period.
 - `payroll` doesn't know today's date. Without `--month` it prints every month of the period, and
   those that have no hours yet show no work.
-- `--month` is compared with the period after the agreement and the calendar are read, and before the
-  staff list and the hours. If nobody was employed in that month, only the header is printed.
+- `--month` is compared with the period after the agreement and the calendar are read, and before
+  the staff list and the hours. If nobody was employed in that month, only the header is printed.
 - Someone on the staff list who wasn't employed during the period gets no row.
 - A file is read as it stands, and needs no final newline or control total.
 - Employee ids are compared and printed exactly as written, except that one that a spreadsheet would

@@ -43,7 +43,46 @@ person's rows for each pass add up to that column of the totals.
 
 The exit code is 0 if the calendar is valid, 1 if it isn't, 2 if the input was refused, and 3 if the
 output couldn't be written, or 141 if that's because a pipe was closed. With an invalid calendar,
-`check` lists the breaches, and `overtime` prints its table and lists them on standard error.
+`check` lists the breaches, and `overtime` and `payroll` print their table and list them on standard
+error.
+
+### A monthly run
+`payroll` gives the same overtime by pay month. A pay month ends on the `--closing` day, from 1 to
+31, or on the month's last day if it has no such day, and is named for that month. After each
+closing, run it with the hours so far:
+
+    $ ../tmp/main payroll agreement.json calendar.csv staff.csv hours.csv --closing 20 --month 2027-04
+    employee,month,first,last,worked,daily,weekly,period,overtime,to_date
+    Aoki,2027-04,2027-04-05,2027-04-20,121:00,1:00,4:00,0:00,5:00,5:00
+    Baba,2027-04,2027-04-05,2027-04-18,100:00,0:00,0:00,20:00,20:00,20:00
+    Chiba,2027-04,2027-04-19,2027-04-20,16:00,0:00,0:00,0:00,0:00,0:00
+
+**The hours must cover the period from its start, and not just the month.** Missing hours count as
+no work, so a file with only the month's is accepted, and can give too little weekly and period
+overtime and too little `to_date`. The staff list must also have everyone who joined or left by the
+closing date. Then the month's rows are final, as long as the agreement and the calendar stay the
+same. Hours for later days are checked, but don't change them.
+
+Without `--month`, each person has a row for every pay month in which they were employed within the
+period. `to_date` is their overtime in that month and the period's earlier ones.
+
+| Overtime | Is paid in |
+|-|-|
+| Daily | the month of its day |
+| Weekly | the month of its week. If the person's days in it run past a closing date, the closing month pays what's already over the limit for staying to the week's end, and the next pays the rest |
+| Period | the month of their leaving date, or of the period's last day if that's earlier, even if it's more than they worked in that month |
+
+Add `--detail`, with or without `--month`, to list every day, week and period that gives a month
+some overtime. In a split week, the closing month's row ends on the closing date. The next month's
+is for all of the person's days in the week, and `earlier` is what the closing month paid for it.
+
+    $ ../tmp/main payroll agreement.json calendar.csv staff.csv hours.csv --closing 20 --month 2027-05 --detail
+    employee,month,first,last,pass,counted,limit,earlier,overtime
+    Aoki,2027-05,2027-04-26,2027-04-26,daily,9:00,8:00,0:00,1:00
+    Aoki,2027-05,2027-04-05,2027-05-09,period,201:00,200:00,0:00,1:00
+
+A missing or bad `--closing` is refused, and so is a `--month` that's malformed or has no day of the
+period.
 
 ### The files
 Files are UTF-8, and rows and columns may be in any order. Other columns are ignored. Write dates as
@@ -78,6 +117,11 @@ leaving dates, either of which may be `none`. It finds the days employed, whatev
 timesheet spans, and returns a `Statement` with a tally for each of them, each week and the period.
 Or it fails with a `SettleError`, which is `left_before_joining`, `not_employed` in the period, or
 `work_outside` the days employed, with the first such date.
+
+For the figures by pay month, call `payroll.settle` with the same arguments and the closing day. It
+fails in the same ways, and returns a `Payslip` for each month, earliest first. A payslip has the
+table's figures, and a `Share` of each of its days and weeks. The last one has the period's too.
+The shares that have overtime are the rows of `--detail`.
 
 To use it in another project, run `stet add THIS_FOLDER/src/workyear plant/overtime` there. Then
 import `plant/overtime`, and its other modules as in `import plant/overtime/calendar { Calendar }`.
@@ -117,6 +161,18 @@ src/workyear.
 - For the same timesheet and dates, an invalid calendar never gives less overtime in total than any
   other calendar with the same period and standard hours.
 
+**Of pay months.** The definitions are in monthly.stet, paymonth.stet and months.stet, in
+src/workyear.
+- `payroll.settle` fails just when `overtime.settle` does. Otherwise each day employed is on one
+  payslip, in order. They're divided at the closing dates and nowhere else, and each is for the
+  month that it closes in.
+- Each month pays for the days, weeks and period that the table above gives it, and `to_date` is the
+  sum of the months so far.
+- A closed month never changes. Under the same agreement, calendar and closing day, no hours,
+  joining or leaving after its closing date alter its payslip.
+- A person's months add up to their totals, for time worked and for each pass, and no figure is
+  negative.
+
 **Of the command.** The claims are in input.stet, main.stet and report.stet, in src. They start from
 the fields and rows that were parsed, stop at the cells that are given to the CSV writer, and cover
 only files that are accepted.
@@ -130,9 +186,13 @@ only files that are accepted.
   the calendar that was read.
 - Each of them is averaged over the days that `days_employed` gives for their own row of the staff
   list, at the agreement file's standard week.
-- With `--detail`, and only then, each of them gets a row for every day, week and period that has
-  overtime, with its dates and figures, and no more rows than that. Without it they get one row,
-  whose daily, weekly and period columns are the sums of that same overtime.
+- With `overtime --detail`, and only then, each of them gets a row for every day, week and period
+  that has overtime, with its dates and figures, and no more rows than that. Without it they get one
+  row, whose daily, weekly and period columns are the sums of that same overtime.
+- `payroll` uses the closing day that was given, and makes rows for each of their months, or for
+  just the one that `--month` names. With `--detail`, and only then, a month gets a row for every
+  share that has overtime, with its dates and figures, and no more rows than that. Without it, it
+  gets one row with the payslip's figures, where each pass is the sum of those same shares.
 
 ## What's only tested
 - Opening and parsing the files, and that good files are accepted. These are tested with good,
@@ -142,8 +202,12 @@ only files that are accepted.
   and standard hours, and for every joining and leaving date in and around a short period. The
   printed detail is also added up and compared with the printed totals. The library's passes and
   refusals are compared with a model too.
-- How dates and times are written, the words and other figures of the reports, and the exit codes,
-  by examples. One has a whole year of breaches, and a script runs a whole year for 4,000 people.
+- The same for `payroll`, with and without `--month`, and for any closing day. Its printed months
+  are added up and compared with `overtime`'s totals, and its printed detail with its months.
+- Which `--closing` and `--month` options are refused.
+- How dates, months and times are written, the words and other figures of the reports, and the exit
+  codes, by examples. One has a whole year of breaches, and a script runs a whole year for 4,000
+  people.
 
 Indexes, ranges and sums that aren't proved safe are checked at run time, as is the rule that
 `settle` refuses nobody in the files that the command has accepted.
