@@ -53,6 +53,7 @@ from the text. A labor specialist should confirm the rules below before anyone i
   another's weekly overtime. Nobody owes time back.
 - A pay month has only its days within the period. One that two periods share gets rows from each,
   and `to_date` starts again with the new period.
+- Days after the last closing date of 9999 are paid in 10000-01, which `--month` can't name.
 - `payroll` doesn't know today's date. Without `--month` it prints every month of the period, and
   those that have no hours yet show no work.
 - `--month` is compared with the period after the agreement and the calendar are read, and before
