@@ -1,9 +1,17 @@
 # Notes
 
 ## Open questions about the spec
-None are open. The spec is a short brief. Where it's silent, the program follows Japan's one-year
-variable working hours system (Labor Standards Act, articles 32-4 and 32-4-2), from memory and not
-from the text. A labor specialist should confirm the rules below before anyone is paid by them.
+**Should `--pay-early` use a leaving date that's after the closing date?** Its ticket takes off the
+limit for the days employed, as in `overtime --detail`. But a leaving date that's entered later
+would then lower that limit and change a closed month, against rule 10, which the ticket doesn't
+name. So the rule is kept: a month that closes before someone's last day uses the limit for staying
+to the period's end. This differs from the ticket only for those who leave after that closing date
+and before the period's last day. They may get less early, and their last month pays the rest. To
+use their leaving date, the owner would have to relax rule 10, or record when each date was known.
+
+The spec is a short brief. Where it's silent, the program follows Japan's one-year variable working
+hours system (Labor Standards Act, articles 32-4 and 32-4-2), from memory and not from the text. A
+labor specialist should confirm the rules below before anyone is paid by them.
 
 ## Rules that must always hold
 1. A minute that's counted as overtime in one pass is never counted in a later one, and no minute is
@@ -56,6 +64,8 @@ from the text. A labor specialist should confirm the rules below before anyone i
 - Days after the last closing date of 9999 are paid in 10000-01, which `--month` can't name.
 - `payroll` doesn't know today's date. Without `--month` it prints every month of the period, and
   those that have no hours yet show no work.
+- `payroll` keeps no record of what was paid. It takes the period's earlier months to have been run
+  with the same choice of `--pay-early`.
 - `--month` is compared with the period after the agreement and the calendar are read, and before
   the staff list and the hours. If nobody was employed in that month, only the header is printed.
 - Someone on the staff list who wasn't employed during the period gets no row.
