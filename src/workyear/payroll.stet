@@ -11,8 +11,8 @@ import ./span { Span }
 import ./timesheet { Timesheet }
 import ./validity { keeps_agreement }
 
-// What a month pays for a day, a week or the period. That's the tally's overtime, less what an
-// earlier month paid for it. Only a week that's split by a closing date is paid by two months.
+// What a month pays for a day, a week or the period. That's the tally's overtime, less what
+// earlier months paid for it, as they may for a split week or a period that's paid early.
 pub data Share { tally: Tally, earlier: Size = 0 }
 
 pub fn Share.overtime(self) -> Int { @tally.overtime() - @earlier }
@@ -23,7 +23,7 @@ pub data Payslip {
   span: Span,          // the month's days on which they were employed within the period
   days: List<Share>,   // one for each of those days
   weeks: List<Share>,  // one for each week that has any of them
-  period: Share?,      // only in the month of their last day
+  period: Share?,      // in their last month, and if paying early, once a week of theirs has ended
   earlier: Int,        // their overtime in all of the period's earlier months
 }
 
@@ -44,12 +44,16 @@ pub fn Payslip.to_date(self) -> Int { @earlier + @overtime() }
 // Settles an employee as `overtime.settle` does, and fails as it does. Returns a payslip for each
 // pay month in which they were employed within the period, earliest first. A month's payslip is
 // final once the timesheet has all the hours from the period's start to that month's closing date.
+//
+// Period overtime waits for the month of their last day. With `pay_early`, each month before that
+// pays what the weeks that have ended put over the limit for staying to the period's end.
 pub fn settle(
   calendar: Calendar,
   sheet: Timesheet,
   joined: Date?,
   left: Date?,
   closing: ClosingDay,
+  pay_early: Bool = false,
 ) -> List<Payslip> {
   claim succeeds
     == (calendar.agreement.days_employed(joined, left) is some(span)
@@ -80,7 +84,7 @@ pub fn settle(
       span,
       days: days_in(statement, span).map(tally => Share { tally }),
       weeks: share_weeks(calendar, is_valid, statement, span),
-      period: if span.last == employed.last { Share { tally: statement.period } } else { none },
+      period: share_period(calendar, statement, span, pay_early),
       earlier: if payslips.last() is some(previous) { previous.to_date() } else { 0 },
     })
   }
@@ -153,5 +157,34 @@ fn week_up_to(
     span,
     minutes: days_in(statement, span).sum(day => day.regular()),
     limit: limit_for(calendar.agreement.standard_minutes(whole_week), planned, is_valid),
+  }
+}
+
+fn share_period(calendar: Calendar, statement: Statement, month: Span, pay_early: Bool) -> Share? {
+  if not pay_early {
+    is_last = month.last == statement.period.span.last
+    return if is_last { Share { tally: statement.period } } else { none }
+  }
+
+  Share {
+    tally: try period_up_to(calendar, statement, month.last),
+    earlier: period_up_to(calendar, statement, month.first - 1)?.overtime() else 0,
+  }
+}
+
+// Returns the period's tally as it stands on a closing date. If the person's days go on, it has
+// only the weeks that have ended, and is none until one has. Its limit is then for staying to the
+// period's end, even if they're known to leave sooner, so that a later leaving date can't change a
+// closed month.
+fn period_up_to(calendar: Calendar, statement: Statement, closing_date: Int) -> Tally? {
+  (period, employed) = (calendar.agreement.period, statement.period.span)
+  if employed.last <= closing_date { return statement.period }
+
+  ended = statement.weeks[..(closing_date + 1 - period.week_of(employed.first).first) / 7]
+  latest = try ended.last()
+  Tally {
+    span: Span { first: employed.first, last: latest.span.last },
+    minutes: ended.sum(week => week.regular()),
+    limit: calendar.agreement.standard_minutes(Span { first: employed.first, last: period.last }),
   }
 }

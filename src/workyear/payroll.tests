@@ -21,9 +21,11 @@ fn settled(
   worked: [DayMinutes],
   closing: ClosingDay,
   joined: Int = 0,
+  pay_early: Bool = false,
 ) -> List<Payslip> {
   sheet = filled(worked, joined)
-  settle(usual_calendar(planned), sheet, sheet.span.first_date(), sheet.span.last_date(), closing)
+  (first, last) = (sheet.span.first_date(), sheet.span.last_date())
+  settle(usual_calendar(planned), sheet, first, last, closing, pay_early)
 }
 
 // Returns each month's minutes of daily, weekly and period overtime.
@@ -88,6 +90,42 @@ test "it fails as `overtime.settle` does" {
   expect settle(calendar, sheet, third, second, 20) fails SettleError.left_before_joining
   expect settle(calendar, sheet, date("2027-04-15"), none, 20) fails SettleError.not_employed
   expect settle(calendar, sheet, none, second, 1) fails SettleError.work_outside(third)
+}
+
+// April 1 to May 7, whose limit is 211:25. Its first four weeks plan 200 hours, and the rest none.
+fn front_loaded() -> List<DayMinutes> {
+  (long, longest) = (hours([10, 10, 10, 10, 10, 0, 0]), hours([10, 10, 10, 10, 10, 2, 0]))
+  long + long + longest + hours([8, 8, 8, 8, 8, 8, 0]) + days_off(9)
+}
+
+// To plan, and then 40 hours in the fifth week, which ends on May 5, and 4 on each day after it.
+fn busy_throughout() -> List<DayMinutes> {
+  front_loaded()[..28] + hours([8, 8, 8, 8, 8, 0, 0, 4, 4])
+}
+
+test "paying early pays what the ended weeks put over the limit, and the last month pays the rest" {
+  payslips = settled(front_loaded(), busy_throughout(), ClosingDay(each(5, 6)), pay_early: true)
+  limit = 211 * 60 + 25
+  expect payslips[1].period
+    == Share { tally: Tally { span: days(0, 34), minutes: 240 * 60, limit } }
+  expect payslips[2].period
+    == Share { tally: Tally { span: days(0, 36), minutes: 248 * 60, limit }, earlier: 1715 }
+  expect by_pass(payslips) == [(0, 0, 0), (0, 0, 1715), (0, 0, 480)]
+}
+
+test "period overtime waits for the last month unless the caller asks" {
+  expect by_pass(settled(front_loaded(), busy_throughout(), closing: 5))
+    == [(0, 0, 0), (0, 0, 0), (0, 0, 2195)]
+}
+
+test "a week that's still running isn't paid early, even if it's already over the limit" {
+  expect by_pass(settled(front_loaded(), busy_throughout(), closing: 4, pay_early: true))
+    == [(0, 0, 0), (0, 0, 0), (0, 0, 2195)]
+}
+
+test "paying early uses the limit for staying, even if they leave a day later" {
+  expect by_pass(settled(front_loaded(), busy_throughout()[..36], closing: 5, pay_early: true))
+    == [(0, 0, 0), (0, 0, 1715), (0, 0, 240 + 343)]
 }
 
 // April 1 to June 4, which is nine weeks and two days. Every second week plans over 40 hours.
