@@ -38,6 +38,7 @@ data Payroll {
   closing: ClosingDay,  // the day of the month on which each pay month ends
   month: PayMonth?,  // print just this pay month
   detail: Bool,  // list each day, week and period that a month pays for, in place of the totals
+  pay_early: Bool,  // pay period overtime once the limit is passed, and not only in the last month
 }
 
 Options is cli.Cli { command as "COMMAND" }
@@ -219,6 +220,7 @@ fn report_payroll(options: Payroll) -> Outcome {
       joined: person.joined,
       left: person.left,
       closing: options.closing,
+      pay_early: options.pay_early,
     ) catch _ {
       panic("the staff list and the hours were checked as they were read")
     }
