@@ -1161,12 +1161,13 @@ fn expect_months_to_add_up(totals: Str, months: Str, detail: Str) {
 // it prints with the clerk's tables.
 fn expect_clerks_payroll(
   people: [Person],
+  planned: [DayMinutes],
   standard_day: Int,
   standard_week: Int,
   is_valid: Bool,
   closing: ClosingDay,
+  pay_early: Bool = false,
 ) {
-  planned = clerks_plan(is_valid)
   closings = [min(closing, 29) - 20, 9 + closing]
   var rows = List<Text>(), detail_rows = List<Text>(), names = Set<Text>()
   for id, person in people {
@@ -1175,7 +1176,7 @@ fn expect_clerks_payroll(
     worked = person.worked[first..last + 1]
     var to_date = 0
     for paid in pay_by_month(
-      planned, is_valid, first, worked, closings, standard_day, standard_week,
+      planned, is_valid, first, worked, closings, standard_day, standard_week, pay_early,
     ) {
       name = "2028-0{2 + closings.count(day => day < paid.last)}"
       names.add(name)
@@ -1196,7 +1197,7 @@ fn expect_clerks_payroll(
   with_example(() => {
     write_people(people, planned, standard_day, standard_week)
     totals = run_command(overtime_command)
-    command = "{payroll_command} --closing {closing}"
+    command = "{payroll_command} --closing {closing}" + if pay_early { " --pay-early" } else { "" }
     expect_months_to_add_up(
       totals.stdout,
       run_command(command).stdout,
@@ -1224,8 +1225,10 @@ test "payroll agrees with the clerk, for any staff, standard hours and closing d
   standard_week: StandardWeek,
   is_valid: Bool,
   closing: ClosingDay,
+  pay_early: Bool,
 ) with scenarios {
-  expect_clerks_payroll(people, standard_day, standard_week, is_valid, closing)
+  planned = clerks_plan(is_valid)
+  expect_clerks_payroll(people, planned, standard_day, standard_week, is_valid, closing, pay_early)
 }
 
 // These closing dates fall on the period's first and last days, and in and at the end of each week.
@@ -1239,5 +1242,20 @@ test "payroll agrees with the clerk, for every joining and leaving date" with sc
   }
 
   closing = ClosingDay(each(20, 24, 25, 26, 31, 3, 4, 6, 7))
-  expect_clerks_payroll(people, 7 * 60 + 45, 38 * 60 + 50, each(true, false), closing)
+  is_valid = each(true, false)
+  expect_clerks_payroll(people, clerks_plan(is_valid), 7 * 60 + 45, 38 * 60 + 50, is_valid, closing)
+}
+
+// The first week's long days come late in it, so its joiners pass their limits by March 4.
+test "payroll agrees with the clerk when joiners are paid early" with scenarios {
+  planned: [DayMinutes; 17] = [
+    0, 0, 600, 600, 600, 600, 600, 0, 420, 420, 0, 420, 420, 0, 450, 0, 0,
+  ]
+  var people = List<Person>()
+  for joined in 0..=3 {
+    for left in 12..=17 { people.push(Person { joined, left, worked: [610; 17] }) }
+  }
+
+  closing = ClosingDay(each(3..8))
+  expect_clerks_payroll(people, planned, 7 * 60 + 45, 38 * 60 + 50, true, closing, pay_early: true)
 }

@@ -88,3 +88,7 @@ cmp expected-shares out
 
 payroll --month 2027-10 > out
 grep -e ^employee -e ,2027-10, expected-months | cmp - out
+
+# Nobody passes the limit for staying, though by September 20 the leavers are past their own.
+payroll --pay-early > out
+cmp expected-months out

@@ -90,6 +90,7 @@ pub fn Paid.in_pass(self, pass: Str) -> Int {
 
 // On each of the days in `closings`, the clerk files the work so far as if the person would stay to
 // the period's end, and on their last day files it as it was. Each time, what's new is paid.
+// Period overtime waits for their last day, or with `pay_early` only for its week to end.
 pub fn pay_by_month(
   planned: [DayMinutes],
   is_valid: Bool,
@@ -98,6 +99,7 @@ pub fn pay_by_month(
   closings: [Int],
   standard_day: Int = 8 * 60,
   standard_week: Int = 40 * 60,
+  pay_early: Bool = false,
 ) -> List<Paid> {
   left = joined + worked.size - 1
   var months = List<Paid>(), before = List<Filed>(), opening = joined
@@ -108,14 +110,21 @@ pub fn pay_by_month(
 
     var lines = List<Line>()
     for (pass, size) in [("daily", 1), ("weekly", 7), ("period", planned.size)] {
-      if pass == "period" and today < left { continue }
+      var through = today
+      if pass == "period" and today < left {
+        if not pay_early { continue }
+        while (through + 1) % 7 != 0 { through -= 1 }
+      }
+
       for start in 0..planned.size by size {
-        (first, last) = (max(start, joined), min(start + size - 1, today))
+        (first, last) = (max(start, joined), min(start + size - 1, through))
         if last < max(first, opening) { continue }
 
         (limit, extra) = add_up(days[first - joined..last + 1 - joined]).split(pass)
         earlier = if pass == "weekly" and first < opening {
           add_up(before[first - joined..opening - joined]).weekly
+        } else if pass == "period" {
+          months.sum(month => month.in_pass(pass))
         } else {
           0
         }

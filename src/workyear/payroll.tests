@@ -140,7 +140,11 @@ fn spring(is_valid: Bool) -> List<DayMinutes> {
   planned
 }
 
-fn spring_closings(closing: Int) -> [Int; 3] { [min(closing, 30) - 1, 29 + closing, 60 + closing] }
+// Returns the days on which the months from April 2027 to March 2028 close.
+fn closing_dates(closing: Int) -> List<Int> {
+  sizes = [30, 31, 30, 31, 31, 30, 31, 30, 31, 31, 29, 31]
+  List.filled_by(12, month => sizes[..month].sum() + min(closing, sizes[month]) - 1)
+}
 
 fn as_paid(slip: Payslip) -> Paid {
   start = days(0, 0).first
@@ -168,10 +172,17 @@ fn as_paid(slip: Payslip) -> Paid {
   }
 }
 
-fn expect_clerks_months(is_valid: Bool, closing: ClosingDay, joined: Int, worked: [DayMinutes]) {
-  planned = spring(is_valid)
-  payslips = settled(planned, worked, closing, joined)
-  months = pay_by_month(planned, is_valid, joined, worked, spring_closings(closing))
+fn expect_clerks_months(
+  planned: [DayMinutes],
+  is_valid: Bool,
+  closing: ClosingDay,
+  joined: Int,
+  worked: [DayMinutes],
+  pay_early: Bool,
+) {
+  payslips = settled(planned, worked, closing, joined, pay_early)
+  months =
+    pay_by_month(planned, is_valid, joined, worked, closing_dates(closing), pay_early: pay_early)
   expect payslips.map(as_paid) == months
   expect by_pass(payslips)
     == months.map(paid => (paid.in_pass("daily"), paid.in_pass("weekly"), paid.in_pass("period")))
@@ -196,19 +207,28 @@ test "the months agree with the clerk, and add up to the totals" (
   one_end: SpringDay,
   other_end: SpringDay,
   worked: [DayMinutes; 65],
+  pay_early: Bool,
 ) {
   (joined, left) = (min(one_end, other_end), max(one_end, other_end))
-  expect_clerks_months(is_valid, closing, joined, worked[joined..left + 1])
+  expect_clerks_months(
+    spring(is_valid),
+    is_valid,
+    closing,
+    joined,
+    worked[joined..left + 1],
+    pay_early,
+  )
 }
 
 // Random hours seldom put a week over its limit before it ends, as ten hours every day does.
 test "the months agree with the clerk, for joining and leaving around every closing date" {
   closing = ClosingDay(each(1..32))
-  closing_date = spring_closings(closing)[1]
+  closing_date = closing_dates(closing)[1]
   for joined in [0, closing_date - 5, closing_date - 4, closing_date, closing_date + 1] {
     for left in [closing_date, closing_date + 1, closing_date + 2, 64] {
       if left < joined { continue }
-      expect_clerks_months(true, closing, joined, List.filled(left + 1 - joined, DayMinutes(600)))
+      worked = List.filled(left + 1 - joined, DayMinutes(600))
+      expect_clerks_months(spring(true), true, closing, joined, worked, pay_early: false)
     }
   }
 }
@@ -218,16 +238,46 @@ test "a closed month is the same whatever is worked later, and whenever they lea
   closing: ClosingDay,
   joined: SpringDay,
   extra: [u8; 65],
+  pay_early: Bool,
 ) {
   planned = spring(is_valid)
   worked = extra.map(minutes => DayMinutes(420 + Int(minutes)))
-  for closing_date in spring_closings(closing).filter(day => joined <= day < 64) {
+  for closing_date in closing_dates(closing).filter(day => joined <= day < 64) {
     so_far = worked[joined..closing_date + 1] + days_off(64 - closing_date)
-    closed = settled(planned, so_far, closing, joined)
+    closed = settled(planned, so_far, closing, joined, pay_early)
       .filter(slip => slip.span.last <= days(0, closing_date).last)
     expect not closed.is_empty()
     for left in closing_date + 1..65 {
-      expect settled(planned, worked[joined..left + 1], closing, joined)[..closed.size] == closed
+      expect settled(planned, worked[joined..left + 1], closing, joined, pay_early)[..closed.size]
+        == closed
+    }
+  }
+}
+
+// Few people pass their limit early in so short a period. This year plans 43 weeks of 48 hours and
+// then none, so someone who works on passes it two months before its end.
+fn busy_year() -> List<DayMinutes> {
+  List.filled_by(366, day => DayMinutes(if day < 43 * 7 and day % 7 < 6 { 480 } else { 0 }))
+}
+
+test "over a year, paying early agrees with the clerk, and leaving changes no closed month" {
+  closing = ClosingDay(each(1..32))
+  (planned, worked) = (busy_year(), List.filled(366, DayMinutes(490)))
+  february = closing_dates(closing)[10]
+  for joined in [0, 45] {
+    stayer = settled(planned, worked[joined..], closing, joined, pay_early: true)
+    expect stayer[..stayer.size - 1].any(slip => slip.period_overtime() > 0)
+    for left in [february, february + 1, 364, 365] {
+      expect_clerks_months(
+        planned,
+        true,
+        closing,
+        joined,
+        worked[joined..left + 1],
+        pay_early: true,
+      )
+      leaver = settled(planned, worked[joined..left + 1], closing, joined, pay_early: true)
+      expect leaver[..leaver.size - 1] == stayer[..leaver.size - 1]
     }
   }
 }
