@@ -166,11 +166,12 @@ fn report_overtime(options: Overtime) -> Outcome {
 
 fn report_payroll(options: Payroll) -> Outcome {
   // The payslips are from that person's filled timesheet and dates, under the calendar that was
-  // read and the closing day that was asked for.
+  // read and the closing day that was asked for. They pay early just if that was asked for too.
   claim before selected_rows(_, employee, payslips, _) {
-    any payroll.settle(calendar, sheet, joined, left, closing) returned settled {
+    any payroll.settle(calendar, sheet, joined, left, closing, pay_early) returned settled {
       settled == payslips
         and closing == options.closing
+        and pay_early == options.pay_early
         and any load_calendar returned loaded { loaded == calendar }
         and is_filled_sheet(employee, sheet)
         and input.is_listed(

@@ -17,11 +17,12 @@ import ./validity { keeps_agreement }
 pub proof fn a_closed_month_never_changes(
   calendar: Calendar,
   closing: Int,
+  pay_early: Bool,
   closing_date: Int,
   one: Run,
   other: Run,
 ) {
-  require is_run(calendar, closing, one), is_run(calendar, closing, other)
+  require is_run(calendar, closing, pay_early, one), is_run(calendar, closing, pay_early, other)
   require is_closing_date(closing, closing_date), agree_up_to(closing_date, one, other)
   claim every index, slip in one.payslips {
     if slip.span.first <= closing_date { other.payslips.get(index) == slip }
@@ -32,7 +33,7 @@ pub proof fn a_closed_month_never_changes(
       other.payslips.get(index) == one.payslips[index]
     }
   } by {
-    payslip_is_the_same(calendar, closing, closing_date, one, other, index)
+    payslip_is_the_same(calendar, closing, pay_early, closing_date, one, other, index)
   }
 }
 
@@ -41,16 +42,17 @@ pub proof fn months_add_up_to_the_totals(
   sheet: Timesheet,
   statement: Statement,
   closing: Int,
+  pay_early: Bool,
   payslips: [Payslip],
 ) {
   require is_statement(calendar, sheet, statement),
-    is_payroll(calendar, statement, closing, payslips)
+    is_payroll(calendar, statement, closing, pay_early, payslips)
   claim payslips.sum(slip => time_on(slip)) == statement.worked()
   claim payslips.sum(slip => paid(slip.days)) == statement.daily_overtime()
   claim payslips.sum(slip => paid(slip.weeks)) == statement.weekly_overtime()
   claim payslips.sum(slip => paid_for_period(slip)) == statement.period_overtime()
 
-  first_months_add_up(calendar, sheet, statement, closing, payslips, payslips.size)
+  first_months_add_up(calendar, sheet, statement, closing, pay_early, payslips, payslips.size)
   prove every week in statement.weeks {
     due_by(calendar, statement, week, statement.period.span.last) == week.overtime()
   }
@@ -62,15 +64,46 @@ pub proof fn no_figure_is_negative(
   sheet: Timesheet,
   statement: Statement,
   closing: Int,
+  pay_early: Bool,
   payslips: [Payslip],
 ) {
   require is_statement(calendar, sheet, statement),
-    is_payroll(calendar, statement, closing, payslips)
+    is_payroll(calendar, statement, closing, pay_early, payslips)
   claim every slip in payslips { has_no_negative_figure(slip) and slip.earlier >= 0 }
 
   prove every slip in payslips { has_no_negative_figure(slip) } by {
-    nothing_is_taken_back(calendar, sheet, statement, closing, slip)
+    nothing_is_taken_back(calendar, sheet, statement, closing, pay_early, slip)
   }
+}
+
+// Nobody is ever paid more period overtime than they turn out to be owed, and what a month takes
+// off is just what the months before it paid.
+pub proof fn the_period_is_never_overpaid(
+  calendar: Calendar,
+  sheet: Timesheet,
+  statement: Statement,
+  closing: Int,
+  pay_early: Bool,
+  payslips: [Payslip],
+  index: Int,
+) {
+  require is_statement(calendar, sheet, statement),
+    is_payroll(calendar, statement, closing, pay_early, payslips)
+  require 0 <= index < payslips.size
+
+  spec earlier = payslips[..index].sum(slip => paid_for_period(slip))
+  claim earlier + paid_for_period(payslips[index]) <= statement.period_overtime()
+  claim if payslips[index].period is some(share) { share.earlier == earlier }
+
+  first_months_add_up(calendar, sheet, statement, closing, pay_early, payslips, index)
+  what_is_due_stays_due(
+    calendar,
+    sheet,
+    statement,
+    pay_early,
+    payslips[index].span.last,
+    statement.period.span.last,
+  )
 }
 
 // The rules above are about shares, and this ties them to the figures that are reported.
@@ -78,10 +111,11 @@ pub proof fn each_figure_is_from_its_own_shares(
   calendar: Calendar,
   statement: Statement,
   closing: Int,
+  pay_early: Bool,
   payslips: [Payslip],
   index: Int,
 ) {
-  require is_payroll(calendar, statement, closing, payslips), 0 <= index < payslips.size
+  require is_payroll(calendar, statement, closing, pay_early, payslips), 0 <= index < payslips.size
 
   spec slip = payslips[index]
   claim slip.worked() == time_on(slip)
@@ -91,15 +125,15 @@ pub proof fn each_figure_is_from_its_own_shares(
   claim slip.overtime() == overtime_on(slip)
   claim slip.to_date() == payslips[..index + 1].sum(month => overtime_on(month))
 
-  earlier_is_the_sum(calendar, statement, closing, payslips, index)
+  earlier_is_the_sum(calendar, statement, closing, pay_early, payslips, index)
 }
 
 // One call of `payroll.settle`, with the statement that it sorted into months.
 pub spec data Run { sheet: Timesheet, statement: Statement, payslips: List<Payslip> }
 
-pub spec fn is_run(calendar: Calendar, closing: Int, run: Run) -> Bool {
+pub spec fn is_run(calendar: Calendar, closing: Int, pay_early: Bool, run: Run) -> Bool {
   is_statement(calendar, run.sheet, run.statement)
-    and is_payroll(calendar, run.statement, closing, run.payslips)
+    and is_payroll(calendar, run.statement, closing, pay_early, run.payslips)
 }
 
 // The runs have the same hours up to this day. They have the same first day of employment, unless
@@ -118,6 +152,7 @@ pub spec fn is_payroll(
   calendar: Calendar,
   statement: Statement,
   closing: Int,
+  pay_early: Bool,
   payslips: [Payslip],
 ) -> Bool {
   employed = statement.period.span
@@ -126,7 +161,7 @@ pub spec fn is_payroll(
     and payslips[payslips.size - 1].span.last == employed.last
     and payslips[0].earlier == 0
     and (every index in 1..payslips.size { follows(payslips[index], payslips[index - 1]) })
-    and every slip in payslips { is_payslip(calendar, statement, closing, slip) }
+    and every slip in payslips { is_payslip(calendar, statement, closing, pay_early, slip) }
 }
 
 pub spec fn follows(slip: Payslip, previous: Payslip) -> Bool {
@@ -134,11 +169,12 @@ pub spec fn follows(slip: Payslip, previous: Payslip) -> Bool {
     and slip.earlier == previous.earlier + overtime_on(previous)
 }
 
-// A month pays for its own days, its share of their weeks, and the period if it has the last day.
+// A month pays for its own days, and its shares of their weeks and of the period.
 pub spec fn is_payslip(
   calendar: Calendar,
   statement: Statement,
   closing: Int,
+  pay_early: Bool,
   slip: Payslip,
 ) -> Bool {
   employed = statement.period.span
@@ -146,11 +182,7 @@ pub spec fn is_payslip(
     and slip.month.number() == pay_month_of(closing, slip.span.first)
     and are_whole(slip.days, part(statement.days, employed, slip.span))
     and are_week_shares(calendar, statement, slip.span, slip.weeks)
-    and if slip.period is some(share) {
-      slip.span.last == employed.last and share.tally == statement.period and share.earlier == 0
-    } else {
-      slip.span.last < employed.last
-    }
+    and is_period_share(calendar, statement, pay_early, slip.span, slip.period)
 }
 
 pub spec fn are_whole(shares: [Share], tallies: [Tally]) -> Bool {
@@ -222,6 +254,77 @@ pub spec fn limit_for_staying(calendar: Calendar, first: Int) -> Int {
   }
 }
 
+// The month of the last day has the whole period. When paying early, a month before it has the
+// weeks that have ended, if any have, against the limit for staying. What was due before is taken
+// off.
+pub spec fn is_period_share(
+  calendar: Calendar,
+  statement: Statement,
+  pay_early: Bool,
+  month: Span,
+  period: Share?,
+) -> Bool {
+  is_last = month.last == statement.period.span.last
+  has_ended_week = last_week_end(calendar, month.last) >= statement.period.span.first
+  share = period else return not is_last and not (pay_early and has_ended_week)
+  share.earlier == period_due_by(calendar, statement, pay_early, month.first - 1)
+    and if is_last {
+      share.tally == statement.period
+    } else {
+      pay_early and is_early_tally(calendar, statement, month.last, share.tally)
+    }
+}
+
+// The end of the last week that has ended by this day, which is before the period's last.
+pub spec fn last_week_end(calendar: Calendar, day: Int) -> Int {
+  day - (day + 1 - calendar.agreement.period.first) % 7
+}
+
+// The tally runs from the person's first day to the last of their weeks that has ended by `day`.
+pub spec fn is_early_tally(
+  calendar: Calendar,
+  statement: Statement,
+  day: Int,
+  tally: Tally,
+) -> Bool {
+  tally.span.first == statement.period.span.first
+    and tally.span.last == last_week_end(calendar, day)
+    and tally.minutes == in_ended_weeks(statement.weeks, day)
+    and tally.limit == period_limit_for_staying(calendar, tally.span.first)
+}
+
+// The time in the weeks that have ended by this day, less their daily and weekly overtime.
+pub spec fn in_ended_weeks(weeks: [Tally], day: Int) -> Int {
+  weeks.sum(week => if week.span.last <= day { week.regular() } else { 0 })
+}
+
+// The period's limit for someone who's employed from the day `first` to its end.
+spec fn period_limit_for_staying(calendar: Calendar, first: Int) -> Int {
+  calendar.agreement.standard_week * (calendar.agreement.period.last - first + 1) / 7
+}
+
+// What all the months up to a closing date, or the person's last day, pay for the period.
+spec fn period_due_by(calendar: Calendar, statement: Statement, pay_early: Bool, day: Int) -> Int {
+  employed = statement.period.span
+  if day >= employed.last {
+    statement.period.overtime()
+  } else if pay_early {
+    max(
+      in_ended_weeks(statement.weeks, day) - period_limit_for_staying(calendar, employed.first),
+      0,
+    )
+  } else {
+    0
+  }
+}
+
+pub spec fn has_its_weeks(calendar: Calendar, statement: Statement) -> Bool {
+  is_valid = keeps_agreement(calendar.agreement, calendar.planned)
+  employed = statement.period.span
+  calendar.agreement.period.covers(employed)
+    and guarantees.is_weekly_pass(calendar, is_valid, employed, statement.days, statement.weeks)
+}
+
 // Where the week that has this day is among the statement's.
 spec fn week_index(calendar: Calendar, statement: Statement, day: Int) -> Int {
   start = calendar.agreement.period.first
@@ -269,11 +372,12 @@ proof fn first_months_add_up(
   sheet: Timesheet,
   statement: Statement,
   closing: Int,
+  pay_early: Bool,
   payslips: [Payslip],
   count: Int,
 ) {
   require is_statement(calendar, sheet, statement),
-    is_payroll(calendar, statement, closing, payslips)
+    is_payroll(calendar, statement, closing, pay_early, payslips)
   require 0 <= count <= payslips.size
 
   spec employed = statement.period.span
@@ -284,15 +388,17 @@ proof fn first_months_add_up(
   claim payslips[..count].sum(slip => paid(slip.weeks))
     == statement.weeks.sum(week => due_by(calendar, statement, week, last))
   claim payslips[..count].sum(slip => paid_for_period(slip))
-    == if last == employed.last { statement.period.overtime() } else { 0 }
+    == period_due_by(calendar, statement, pay_early, last)
 
   if count > 0 {
     spec slip = payslips[count - 1]
-    first_months_add_up(calendar, sheet, statement, closing, payslips, count - 1)
+    first_months_add_up(calendar, sheet, statement, closing, pay_early, payslips, count - 1)
     whole_shares_add_up(slip.days, part(statement.days, employed, slip.span))
     week_shares_add_up(calendar, sheet, statement, slip.span, slip.weeks, statement.weeks.size)
+    period_share_is_what_became_due(calendar, statement, pay_early, slip)
   } else {
     prove every week in statement.weeks { due_by(calendar, statement, week, last) == 0 }
+    ended_weeks_come_first(statement.weeks, last, 0)
   }
 }
 
@@ -344,14 +450,34 @@ proof fn week_shares_add_up(
   }
 }
 
+proof fn period_share_is_what_became_due(
+  calendar: Calendar,
+  statement: Statement,
+  pay_early: Bool,
+  slip: Payslip,
+) {
+  require has_its_weeks(calendar, statement), statement.period.span.covers(slip.span)
+  require is_period_share(calendar, statement, pay_early, slip.span, slip.period)
+  claim paid_for_period(slip)
+    == period_due_by(calendar, statement, pay_early, slip.span.last)
+      - period_due_by(calendar, statement, pay_early, slip.span.first - 1)
+
+  if pay_early and slip.period is none {
+    ended_weeks_come_first(statement.weeks, slip.span.first - 1, 0)
+    ended_weeks_come_first(statement.weeks, slip.span.last, 0)
+  }
+}
+
 proof fn nothing_is_taken_back(
   calendar: Calendar,
   sheet: Timesheet,
   statement: Statement,
   closing: Int,
+  pay_early: Bool,
   slip: Payslip,
 ) {
-  require is_statement(calendar, sheet, statement), is_payslip(calendar, statement, closing, slip)
+  require is_statement(calendar, sheet, statement),
+    is_payslip(calendar, statement, closing, pay_early, slip)
   claim has_no_negative_figure(slip)
 
   weeks_are_the_calendars(
@@ -370,6 +496,45 @@ proof fn nothing_is_taken_back(
       slip.span.first - 1,
       slip.span.last,
     )
+  }
+
+  what_is_due_stays_due(calendar, sheet, statement, pay_early, slip.span.first - 1, slip.span.last)
+}
+
+// The time in ended weeks only grows, and leaving before the period's end can only lower its limit.
+proof fn what_is_due_stays_due(
+  calendar: Calendar,
+  sheet: Timesheet,
+  statement: Statement,
+  pay_early: Bool,
+  day: Int,
+  later: Int,
+) {
+  require is_statement(calendar, sheet, statement), day <= later
+  claim period_due_by(calendar, statement, pay_early, day)
+    <= period_due_by(calendar, statement, pay_early, later)
+
+  prove statement.period.limit <= period_limit_for_staying(calendar, statement.period.span.first)
+
+  ended_weeks_only_grow(statement.weeks, day, later)
+}
+
+proof fn ended_weeks_only_grow(weeks: [Tally], day: Int, later: Int) {
+  require day <= later
+  claim in_ended_weeks(weeks, day)
+    <= in_ended_weeks(weeks, later)
+    <= weeks.sum(week => week.regular())
+
+  if not weeks.is_empty() { ended_weeks_only_grow(weeks[..weeks.size - 1], day, later) }
+}
+
+pub proof fn ended_weeks_come_first(weeks: [Tally], day: Int, count: Int) {
+  require 0 <= count <= weeks.size
+  require every index, week in weeks { (week.span.last <= day) == (index < count) }
+  claim in_ended_weeks(weeks, day) == weeks[..count].sum(week => week.regular())
+
+  if not weeks.is_empty() {
+    ended_weeks_come_first(weeks[..weeks.size - 1], day, min(count, weeks.size - 1))
   }
 }
 
@@ -407,26 +572,28 @@ proof fn earlier_is_the_sum(
   calendar: Calendar,
   statement: Statement,
   closing: Int,
+  pay_early: Bool,
   payslips: [Payslip],
   index: Int,
 ) {
-  require is_payroll(calendar, statement, closing, payslips), 0 <= index < payslips.size
+  require is_payroll(calendar, statement, closing, pay_early, payslips), 0 <= index < payslips.size
   claim payslips[index].earlier == payslips[..index].sum(slip => overtime_on(slip))
 
   if index > 0 {
-    earlier_is_the_sum(calendar, statement, closing, payslips, index - 1)
+    earlier_is_the_sum(calendar, statement, closing, pay_early, payslips, index - 1)
   }
 }
 
 proof fn payslip_is_the_same(
   calendar: Calendar,
   closing: Int,
+  pay_early: Bool,
   closing_date: Int,
   one: Run,
   other: Run,
   index: Int,
 ) {
-  require is_run(calendar, closing, one), is_run(calendar, closing, other)
+  require is_run(calendar, closing, pay_early, one), is_run(calendar, closing, pay_early, other)
   require is_closing_date(closing, closing_date), agree_up_to(closing_date, one, other)
   require 0 <= index < one.payslips.size
 
@@ -437,7 +604,7 @@ proof fn payslip_is_the_same(
 
   if slip.span.first <= closing_date {
     if index > 0 {
-      payslip_is_the_same(calendar, closing, closing_date, one, other, index - 1)
+      payslip_is_the_same(calendar, closing, pay_early, closing_date, one, other, index - 1)
     }
 
     prove index < other.payslips.size
@@ -458,8 +625,9 @@ proof fn payslip_is_the_same(
 
     prove twin.weeks == slip.weeks
 
-    if slip.period is not none { period_is_the_same(calendar, closing_date, one, other) }
-    prove twin.period == slip.period
+    period_share_is_the_same(
+      calendar, pay_early, closing_date, one, other, slip.span, slip.period, twin.period,
+    )
   }
 }
 
@@ -552,6 +720,60 @@ proof fn share_is_the_same(
   if week.span.first < month.first {
     time_is_the_same(calendar, day, one, other, week.span.first - first, month.first - first)
   }
+}
+
+proof fn period_share_is_the_same(
+  calendar: Calendar,
+  pay_early: Bool,
+  day: Int,
+  one: Run,
+  other: Run,
+  month: Span,
+  share: Share?,
+  twin: Share?,
+) {
+  require have_same_start(calendar, day, one, other)
+  require one.statement.period.span.covers(month), month.last <= day
+  require is_period_share(calendar, one.statement, pay_early, month, share),
+    is_period_share(calendar, other.statement, pay_early, month, twin)
+  claim twin == share
+
+  ended_weeks_are_the_same(calendar, day, one, other, month.first - 1)
+  if month.last == one.statement.period.span.last {
+    period_is_the_same(calendar, day, one, other)
+  } else {
+    ended_weeks_are_the_same(calendar, day, one, other, month.last)
+  }
+}
+
+proof fn ended_weeks_are_the_same(
+  calendar: Calendar,
+  day: Int,
+  one: Run,
+  other: Run,
+  earlier: Int,
+) {
+  spec employed = one.statement.period.span
+
+  require have_same_start(calendar, day, one, other)
+  require employed.first - 1 <= earlier < employed.last, earlier <= day
+
+  claim in_ended_weeks(one.statement.weeks, earlier)
+    == in_ended_weeks(other.statement.weeks, earlier)
+
+  spec is_valid = keeps_agreement(calendar.agreement, calendar.planned)
+  spec count = week_index(calendar, one.statement, earlier + 1)
+  weeks_are_the_calendars(calendar, is_valid, employed, one.statement.days, one.statement.weeks)
+  weeks_are_the_calendars(
+    calendar, is_valid, other.statement.period.span, other.statement.days, other.statement.weeks,
+  )
+  ended_weeks_come_first(one.statement.weeks, earlier, count)
+  ended_weeks_come_first(other.statement.weeks, earlier, count)
+  prove every index in 0..count { one.statement.weeks[index] == other.statement.weeks[index] } by {
+    week_is_the_same(calendar, day, one, other, index)
+  }
+
+  prove one.statement.weeks[..count] == other.statement.weeks[..count]
 }
 
 proof fn period_is_the_same(calendar: Calendar, day: Int, one: Run, other: Run) {

@@ -62,7 +62,7 @@ pub fn settle(
     any overtime.settle(_, _, _, _) returned statement {
       statement.period.span == calendar.agreement.days_employed(joined, left)
         and guarantees.is_statement(calendar, sheet, statement)
-        and monthly.is_payroll(calendar, statement, closing, result)
+        and monthly.is_payroll(calendar, statement, closing, pay_early, result)
     }
   }
 
@@ -75,7 +75,10 @@ pub fn settle(
   for done, span in months {
     invariant payslips.size == done
     invariant every index, slip in payslips { slip.span == months[index] }
-    invariant every slip in payslips { monthly.is_payslip(calendar, statement, closing, slip) }
+    invariant every slip in payslips {
+      monthly.is_payslip(calendar, statement, closing, pay_early, slip)
+    }
+
     invariant done == 0 or payslips[0].earlier == 0
     invariant every index in 1..done { monthly.follows(payslips[index], payslips[index - 1]) }
 
@@ -161,6 +164,9 @@ fn week_up_to(
 }
 
 fn share_period(calendar: Calendar, statement: Statement, month: Span, pay_early: Bool) -> Share? {
+  proved require monthly.has_its_weeks(calendar, statement) and statement.period.span.covers(month)
+  claim monthly.is_period_share(calendar, statement, pay_early, month, result)
+
   if not pay_early {
     is_last = month.last == statement.period.span.last
     return if is_last { Share { tally: statement.period } } else { none }
@@ -177,10 +183,30 @@ fn share_period(calendar: Calendar, statement: Statement, month: Span, pay_early
 // period's end, even if they're known to leave sooner, so that a later leaving date can't change a
 // closed month.
 fn period_up_to(calendar: Calendar, statement: Statement, closing_date: Int) -> Tally? {
+  proved require monthly.has_its_weeks(calendar, statement)
+    and closing_date >= statement.period.span.first - 1
+  claim if statement.period.span.last <= closing_date {
+    result == statement.period
+  } else if result is some(tally) {
+    monthly.is_early_tally(calendar, statement, closing_date, tally)
+  } else {
+    monthly.last_week_end(calendar, closing_date) < statement.period.span.first
+      and monthly.in_ended_weeks(statement.weeks, closing_date) == 0
+  }
+
   (period, employed) = (calendar.agreement.period, statement.period.span)
   if employed.last <= closing_date { return statement.period }
 
   ended = statement.weeks[..(closing_date + 1 - period.week_of(employed.first).first) / 7]
+  proof guarantees.weeks_are_the_calendars(
+    calendar,
+    keeps_agreement(calendar.agreement, calendar.planned),
+    employed,
+    statement.days,
+    statement.weeks,
+  )
+  proof monthly.ended_weeks_come_first(statement.weeks, closing_date, ended.size)
+
   latest = try ended.last()
   Tally {
     span: Span { first: employed.first, last: latest.span.last },
