@@ -464,7 +464,6 @@ proof fn period_share_is_what_became_due(
 
   if pay_early and slip.period is none {
     ended_weeks_come_first(statement.weeks, slip.span.first - 1, 0)
-    ended_weeks_come_first(statement.weeks, slip.span.last, 0)
   }
 }
 
@@ -513,8 +512,6 @@ proof fn what_is_due_stays_due(
   require is_statement(calendar, sheet, statement), day <= later
   claim period_due_by(calendar, statement, pay_early, day)
     <= period_due_by(calendar, statement, pay_early, later)
-
-  prove statement.period.limit <= period_limit_for_staying(calendar, statement.period.span.first)
 
   ended_weeks_only_grow(statement.weeks, day, later)
 }
@@ -772,8 +769,6 @@ proof fn ended_weeks_are_the_same(
   prove every index in 0..count { one.statement.weeks[index] == other.statement.weeks[index] } by {
     week_is_the_same(calendar, day, one, other, index)
   }
-
-  prove one.statement.weeks[..count] == other.statement.weeks[..count]
 }
 
 proof fn period_is_the_same(calendar: Calendar, day: Int, one: Run, other: Run) {
