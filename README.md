@@ -70,7 +70,7 @@ period. `to_date` is their overtime in that month and the period's earlier ones.
 |-|-|
 | Daily | the month of its day |
 | Weekly | the month of its week. If the person's days in it run past a closing date, the closing month pays what's already over the limit for staying to the week's end, and the next pays the rest |
-| Period | the month of their leaving date, or of the period's last day if that's earlier, even if it's more than they worked in that month |
+| Period | the month of their leaving date, or of the period's last day if that's earlier, even if it's more than they worked in that month. `--pay-early`, below, can pay some sooner |
 
 Add `--detail`, with or without `--month`, to list every day, week and period that gives a month
 some overtime. In a split week, the closing month's row ends on the closing date. The next month's
@@ -83,6 +83,34 @@ is for all of the person's days in the week, and `earlier` is what the closing m
 
 A missing or bad `--closing` is refused, and so is a `--month` that's malformed or has no day of the
 period.
+
+### Paying period overtime early
+Add `--pay-early` to `payroll` to pay period overtime as soon as the limit is passed. Each month
+that closes before a person's last day counts their time in the weeks that have ended, less those
+weeks' daily and weekly overtime. It pays what's over their limit for the period, less what earlier
+months paid. The month of their last day pays the rest, so the totals are the same.
+
+Nobody in example/ passes the limit early. But say that a period runs from April 5 to 27, so its
+limit is 131:25, and Aoki has 140:00 to count by April 25 and 11:25 more after it:
+
+    $ ../tmp/main payroll agreement.json calendar.csv staff.csv hours.csv --closing 25 --pay-early
+    employee,month,first,last,worked,daily,weekly,period,overtime,to_date
+    Aoki,2027-04,2027-04-05,2027-04-25,144:00,1:00,3:00,8:35,12:35,12:35
+    Aoki,2027-05,2027-04-26,2027-04-27,14:00,0:00,2:35,11:25,14:00,26:35
+
+In `--detail`, a month that pays early has a period row that ends with the last week counted, and
+`earlier` is the period overtime that earlier months paid. Aoki's period rows are:
+
+    Aoki,2027-04,2027-04-05,2027-04-25,period,140:00,131:25,0:00,8:35
+    Aoki,2027-05,2027-04-05,2027-04-27,period,151:25,131:25,8:35,11:25
+
+**Until the month of their last day, the limit is for staying to the period's end,** even if the
+staff list has an earlier leaving date. Otherwise entering that date would change a month that has
+closed. A leaver's last month uses their own limit, and pays the difference.
+
+**Make the same choice in every run of a period.** Earlier months are worked out again each time,
+and not remembered. So adding the option late can leave some overtime unpaid, and dropping it can
+pay some twice.
 
 ### The files
 Files are UTF-8, and rows and columns may be in any order. Other columns are ignored. Write dates as
@@ -121,7 +149,9 @@ Or it fails with a `SettleError`, which is `left_before_joining`, `not_employed`
 For the figures by pay month, call `payroll.settle` with the same arguments and the closing day. It
 fails in the same ways, and returns a `Payslip` for each month, earliest first. A payslip has the
 table's figures, and a `Share` of each of its days and weeks. The last one has the period's too.
-The shares that have overtime are the rows of `--detail`.
+The shares that have overtime are the rows of `--detail`. For `--pay-early`, call
+`payroll.settle(calendar, sheet, joined, left, closing, pay_early: true)`. An earlier payslip then
+has a share of the period too, once one of the person's weeks has ended.
 
 To use it in another project, run `stet add THIS_FOLDER/src/workyear plant/overtime` there. Then
 import `plant/overtime`, and its other modules as in `import plant/overtime/calendar { Calendar }`.
@@ -167,11 +197,14 @@ src/workyear.
   payslip, in order. They're divided at the closing dates and nowhere else, and each is for the
   month that it closes in.
 - Each month pays for the days, weeks and period that the table above gives it, and `to_date` is the
-  sum of the months so far.
-- A closed month never changes. Under the same agreement, calendar and closing day, no hours,
-  joining or leaving after its closing date alter its payslip.
-- A person's months add up to their totals, for time worked and for each pass, and no figure is
-  negative.
+  sum of the months so far. When paying early, its share of the period is as that section says, and
+  its days and weeks are the same.
+- A closed month never changes. Under the same agreement, calendar, closing day and choice of paying
+  early, no hours, joining or leaving after its closing date alter its payslip.
+- Paid early or not, a person's months add up to their totals, for time worked and for each pass,
+  and no figure is negative.
+- The months so far never pay more period overtime than the person turns out to be owed, and a
+  period share's `earlier` is what the months before it paid.
 
 **Of the command.** The claims are in input.stet, main.stet and report.stet, in src. They start from
 the fields and rows that were parsed, stop at the cells that are given to the CSV writer, and cover
@@ -189,10 +222,11 @@ only files that are accepted.
 - With `overtime --detail`, and only then, each of them gets a row for every day, week and period
   that has overtime, with its dates and figures, and no more rows than that. Without it they get one
   row, whose daily, weekly and period columns are the sums of that same overtime.
-- `payroll` uses the closing day that was given, and makes rows for each of their months, or for
-  just the one that `--month` names. With `--detail`, and only then, a month gets a row for every
-  share that has overtime, with its dates and figures, and no more rows than that. Without it, it
-  gets one row with the payslip's figures, where each pass is the sum of those same shares.
+- `payroll` uses the closing day that was given, and pays early just with `--pay-early`. It makes
+  rows for each of their months, or for just the one that `--month` names. With `--detail`, and only
+  then, a month gets a row for every share that has overtime, with its dates and figures, and no
+  more rows than that. Without it, it gets one row with the payslip's figures, where each pass is
+  the sum of those same shares.
 
 ## What's only tested
 - Opening and parsing the files, and that good files are accepted. These are tested with good,
@@ -202,8 +236,9 @@ only files that are accepted.
   and standard hours, and for every joining and leaving date in and around a short period. The
   printed detail is also added up and compared with the printed totals. The library's passes and
   refusals are compared with a model too.
-- The same for `payroll`, with and without `--month`, and for any closing day. Its printed months
-  are added up and compared with `overtime`'s totals, and its printed detail with its months.
+- The same for `payroll`, with and without `--month` and `--pay-early`, and for any closing day. Its
+  printed months are added up and compared with `overtime`'s totals, and its printed detail with its
+  months.
 - Which `--closing` and `--month` options are refused.
 - How dates, months and times are written, the words and other figures of the reports, and the exit
   codes, by examples. One has a whole year of breaches, and a script runs a whole year for 4,000
