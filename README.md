@@ -165,7 +165,8 @@ fn leavers_overtime(calendar: Calendar, left: Date, worked: [(Date, DayMinutes)]
 ```
 
 ## What's proved
-These hold for every call that returns.
+These hold for every call that returns. The first three groups are about the library's answers, and
+the last says how far the proofs follow them through the command.
 
 **Of the calendar.** The definitions are in validity.stet, listing.stet and months.stet, in
 src/workyear.
@@ -192,23 +193,27 @@ src/workyear.
   other calendar with the same period and standard hours.
 
 **Of pay months.** The definitions are in monthly.stet, paymonth.stet and months.stet, in
-src/workyear.
+src/workyear. These rules are about the months that a run works out, and not what was really paid.
+They carry over to a series of monthly runs only if all have the same agreement, calendar, closing
+day and choice of paying early, and nothing up to a past closing date is corrected. If a correction
+adds overtime to a month that's already paid, no later month pays it.
 - `payroll.settle` fails just when `overtime.settle` does. Otherwise each day employed is on one
   payslip, in order. They're divided at the closing dates and nowhere else, and each is for the
   month that it closes in.
-- Each month pays for the days, weeks and period that the table above gives it, and `to_date` is the
-  sum of the months so far. When paying early, its share of the period is as that section says, and
-  its days and weeks are the same.
-- A closed month never changes. Under the same agreement, calendar, closing day and choice of paying
-  early, no hours, joining or leaving after its closing date alter its payslip.
+- Each month pays the overtime that the table in "A monthly run" gives it, and `to_date` is the sum
+  of the months so far. Paying early changes only period overtime, as "Paying period overtime early"
+  says.
+- A closed month never changes: no hours, joining or leaving after its closing date alter its
+  payslip.
 - Paid early or not, a person's months add up to their totals, for time worked and for each pass,
   and no figure is negative.
-- The months so far never pay more period overtime than the person turns out to be owed, and a
-  period share's `earlier` is what the months before it paid.
+- The months so far never pay more period overtime than the person turns out to be owed. In a
+  period row, `earlier` is the period overtime of the months before it.
 
-**Of the command.** The claims are in input.stet, main.stet and report.stet, in src. They start from
-the fields and rows that were parsed, stop at the cells that are given to the CSV writer, and cover
-only files that are accepted.
+**Of the command.** The claims are in input.stet, main.stet and report.stet, in src. They cover
+only files that are accepted, from the point where they've been parsed to the point where each
+output row is made. That those rows are then printed, once each and in order, is only tested. So are
+the printed verdict on the calendar, the printed breaches and the exit code.
 - Each limit, the period and every busy season in the agreement file reach the library unchanged.
 - No calendar is judged, and nobody is settled, by a standard day over 8:00 or a standard week over
   40:00.
@@ -217,16 +222,18 @@ only files that are accepted.
 - Each row of hours is put on that person's timesheet for that date, and no other time is.
 - Everyone who was employed during the period is settled, from their own filled timesheet and under
   the calendar that was read.
-- Each of them is averaged over the days that `days_employed` gives for their own row of the staff
+- Each of them is averaged over the period's days between the dates in their own row of the staff
   list, at the agreement file's standard week.
-- With `overtime --detail`, and only then, each of them gets a row for every day, week and period
-  that has overtime, with its dates and figures, and no more rows than that. Without it they get one
-  row, whose daily, weekly and period columns are the sums of that same overtime.
-- `payroll` uses the closing day that was given, and pays early just with `--pay-early`. It makes
-  rows for each of their months, or for just the one that `--month` names. With `--detail`, and only
-  then, a month gets a row for every share that has overtime, with its dates and figures, and no
-  more rows than that. Without it, it gets one row with the payslip's figures, where each pass is
-  the sum of those same shares.
+- `overtime` makes a row of totals for each of them, with the right `daily`, `weekly` and `period`.
+  Copying the library's dates and other totals into that row, including `overtime`, is only tested.
+- `overtime --detail` instead makes a row for every day, week and period that has overtime, and no
+  other, with the right dates and figures. These add up to the totals, pass by pass.
+- `payroll` uses the closing day that was given, and pays early exactly when asked to. It makes a
+  row for each of a person's months, or just the one that `--month` names, with the right dates and
+  figures.
+- `payroll --detail` instead makes a row for every day, week and period that gives such a month some
+  overtime, and no other, with the right dates and figures. These add up to the month's row, pass by
+  pass.
 
 ## What's only tested
 - Opening and parsing the files, and that good files are accepted. These are tested with good,
@@ -240,9 +247,9 @@ only files that are accepted.
   printed months are added up and compared with `overtime`'s totals, and its printed detail with its
   months.
 - Which `--closing` and `--month` options are refused.
-- How dates, months and times are written, the words and other figures of the reports, and the exit
-  codes, by examples. One has a whole year of breaches, and a script runs a whole year for 4,000
-  people.
+- How dates, months and times are written, the column headings, all that `check` prints, the warning
+  of an invalid calendar, and the exit codes, by examples. One has a whole year of breaches, and a
+  script runs a whole year for 4,000 people.
 
 Indexes, ranges and sums that aren't proved safe are checked at run time, as is the rule that
 `settle` refuses nobody in the files that the command has accepted.
