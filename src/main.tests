@@ -1259,3 +1259,68 @@ test "payroll agrees with the clerk when joiners are paid early" with scenarios 
   closing = ClosingDay(each(3..8))
   expect_clerks_payroll(people, planned, 7 * 60 + 45, 38 * 60 + 50, true, closing, pay_early: true)
 }
+
+const may_command = "{payroll_command} --closing 20 --month 2027-05"
+
+// Drops the rows of hours that are dated before `first`.
+fn keep_hours_from(first: Str) {
+  lines = (read_file("hours.csv") else panic("the example has that file")).lines()
+  kept = lines[1..].filter(line => line.split(',').list()[1] >= first)
+  write_file("hours.csv", (lines[..1] + kept).map(line => "{line}\n").join(""))
+}
+
+fn late_start_refusal(month: Str) -> CommandResult {
+  refusal(
+    "hours.csv: must cover the period from its start, but has no row before pay month {month}"
+  )
+}
+
+test "a file with only the month's hours is refused" with scenarios {
+  with_example(() => {
+    keep_hours_from("2027-04-21")
+    expect run_command("{may_command}{each("", " --detail", " --pay-early")}")
+      == late_start_refusal("2027-05")
+  })
+}
+
+test "one earlier row is enough, even of 0:00 for someone else" with scenarios {
+  with_example(() => {
+    keep_hours_from("2027-04-21")
+    change_file(
+      "hours.csv",
+      "Chiba,2027-05-08,7:30",
+      "Chiba,2027-05-08,7:30\nChiba,2027-04-20,0:00",
+    )
+    outcome = run_command(may_command)
+    expect outcome.exit_code == 0
+    expect outcome.stdout == """
+      employee,month,first,last,worked,daily,weekly,period,overtime,to_date
+      Aoki,2027-05,2027-04-21,2027-05-09,86:00,1:00,0:00,0:00,1:00,1:00
+      Chiba,2027-05,2027-04-21,2027-05-09,76:30,0:00,0:00,0:00,0:00,0:00
+
+      """
+  })
+}
+
+test "no earlier row is needed for someone who joined on the days off before the month"
+    with scenarios {
+  with_example(() => {
+    write_file("staff.csv", "employee,joined,left\nChiba,2027-04-17,\n")
+    write_file("hours.csv", "employee,date,hours\nChiba,2027-04-19,9:00\n")
+    outcome = run_command("{payroll_command} --closing 18 --month 2027-05")
+    expect outcome.exit_code == 0
+    expect outcome.stdout == """
+      employee,month,first,last,worked,daily,weekly,period,overtime,to_date
+      Chiba,2027-05,2027-04-19,2027-05-09,9:00,1:00,0:00,0:00,1:00,1:00
+
+      """
+  })
+}
+
+test "a mistake in the hours is named before their late start" with scenarios {
+  with_example(() => {
+    keep_hours_from("2027-04-21")
+    change_file("hours.csv", "Chiba,2027-05-08", "Doi,2027-05-08")
+    expect run_command(may_command) == refusal("hours.csv: Doi isn't on the staff list, on line 22")
+  })
+}
