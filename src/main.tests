@@ -1324,3 +1324,80 @@ test "a mistake in the hours is named before their late start" with scenarios {
     expect run_command(may_command) == refusal("hours.csv: Doi isn't on the staff list, on line 22")
   })
 }
+
+// Names the pay month that has this day of the clerk's period.
+fn clerks_month(day: Int, closing: Int) -> Text {
+  "2028-0{2 + [min(closing, 29) - 20, 9 + closing].count(closed => closed < day)}"
+}
+
+// Nobody has a row before the month, though work was planned for someone.
+fn starts_late(people: [Person], planned: [DayMinutes], closing: Int, month: Str) -> Bool {
+  earlier = List.filled_by(17, day => day).filter(day => clerks_month(day, closing) < month)
+  earlier.all(day => people.all(person => not person.is_employed(day) or person.worked[day] == 0))
+    and earlier.any(day => planned[day] > 0 and people.any(person => person.is_employed(day)))
+}
+
+// Each month's run is either refused for its late start, or has its rows of the whole table.
+fn expect_late_starts_refused(people: [Person], planned: [DayMinutes], closing: Int) {
+  with_example(() => {
+    write_people(people, planned, 8 * 60, 40 * 60)
+    command = "{payroll_command} --closing {closing}"
+    whole = run_command(command)
+    expect whole.exit_code != 2
+
+    for month in Set.of(List.filled_by(17, day => clerks_month(day, closing))) {
+      outcome = run_command("{command} --month {month}")
+      if starts_late(people, planned, closing, month) {
+        expect outcome == late_start_refusal(month)
+      } else {
+        expect outcome.exit_code == whole.exit_code
+        expect outcome.stdout.lines()[1..]
+          == whole.stdout.lines().filter(row => row.contains(",{month},"))
+      }
+    }
+  })
+}
+
+test "a month is refused just when the hours start too late, for any staff and calendar" (
+  people: People,
+  is_workday: [Bool; 17],
+  first_row: Day,
+  closing: ClosingDay,
+) with scenarios {
+  var listed = copy people
+  for edit person in listed {
+    for day in 0..min(first_row, 17) { person.worked[day] = 0 }
+  }
+
+  planned = is_workday.map(works => DayMinutes(if works { 480 } else { 0 }))
+  expect_late_starts_refused(listed, planned, closing)
+}
+
+// February closes on day 5. The first person has no rows, and the second has one, on their only
+// day.
+test "a month is refused just when the hours start too late, for each day near its start"
+    with scenarios {
+  var planned = List.filled(17, DayMinutes(0))
+  planned[each(0, 4, 5, 6)] = 1
+  (joined, left) = each((-2, -1), (0, 0), (1, 4), (5, 5), (5, 16), (6, 16))
+  only_row = each(0, 5, 6)
+  people = [
+    Person { joined, left, worked: [0; 17] },
+    Person { joined: only_row, left: only_row, worked: [1; 17] },
+  ]
+  expect_late_starts_refused(people, planned, closing: 25)
+}
+
+// With `--closing 5`, the example's April 5 is two pay months before 2027-06.
+test "the planned work and the earlier row may be in any earlier month" with scenarios {
+  with_example(() => {
+    command = "{payroll_command} --closing 5 --month 2027-06"
+    write_file("staff.csv", "employee,joined,left\nBaba,,2027-04-05\n")
+    write_file("hours.csv", "employee,date,hours\n")
+    expect run_command(command) == late_start_refusal("2027-06")
+
+    write_file("staff.csv", example_staff)
+    write_file("hours.csv", "employee,date,hours\nBaba,2027-04-05,8\n")
+    expect run_command(command).exit_code == 0
+  })
+}
