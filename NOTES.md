@@ -68,6 +68,8 @@ labor specialist should confirm the rules below before anyone is paid by them.
   with the same choice of `--pay-early`.
 - `--month` is compared with the period after the agreement and the calendar are read, and before
   the staff list and the hours. If nobody was employed in that month, only the header is printed.
+- Hours that start too late for `--month` are refused only if nothing else is, and even if nobody
+  was employed in that month.
 - Someone on the staff list who wasn't employed during the period gets no row.
 - A file is read as it stands, and needs no final newline or control total.
 - Employee ids are compared and printed exactly as written, except that one that a spreadsheet would

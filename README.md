@@ -22,6 +22,8 @@ anyone is paid by them.
 - Runs of workdays and of long weeks aren't followed from one period into the next.
 - A file is read as it stands, so one that was cut short may be accepted. Missing hours count as no
   work, and a missing leaving date means that the person stayed.
+- `--month` refuses hours that leave out all of the earlier months. Hours that are only partly
+  missing still count as no work.
 - Work on the statutory weekly holiday isn't marked, and may count as regular time.
 
 ## The command
@@ -57,11 +59,14 @@ closing, run it with the hours so far:
     Baba,2027-04,2027-04-05,2027-04-18,100:00,0:00,0:00,20:00,20:00,20:00
     Chiba,2027-04,2027-04-19,2027-04-20,16:00,0:00,0:00,0:00,0:00,0:00
 
-**The hours must cover the period from its start, and not just the month.** Missing hours count as
-no work, so a file with only the month's is accepted, and can give too little weekly and period
-overtime and too little `to_date`. The staff list must also have everyone who joined or left by the
-closing date. Then the month's rows are final, as long as the agreement and the calendar stay the
-same. Hours for later days are checked, but don't change them.
+**The hours must cover the period from its start, and not just the month.** With `--month`, they're
+refused if nobody has a row before that month, though the calendar plans work on an earlier day when
+someone was employed. One row is enough, even of 0:00. So hours that are only partly missing still
+count as no work, and can give too little weekly and period overtime and too little `to_date`.
+
+The staff list must also have everyone who joined or left by the closing date. Then the month's rows
+are final, as long as the agreement and the calendar stay the same. Hours for later days are
+checked, but don't change them.
 
 Without `--month`, each person has a row for every pay month in which they were employed within the
 period. `to_date` is their overtime in that month and the period's earlier ones.
@@ -247,6 +252,7 @@ the printed verdict on the calendar, the printed breaches and the exit code.
   printed months are added up and compared with `overtime`'s totals, and its printed detail with its
   months.
 - Which `--closing` and `--month` options are refused.
+- That `--month` refuses just the hours that start too late, for generated staff and calendars.
 - How dates, months and times are written, the column headings, all that `check` prints, the warning
   of an invalid calendar, and the exit codes, by examples. One has a whole year of breaches, and a
   script runs a whole year for 4,000 people.

@@ -273,6 +273,20 @@ pub fn Staff.read_hours(edit self, text: Str) {
   })
 }
 
+// Returns true if nobody has a row for any of these days, though the calendar plans work on one of
+// them when someone was employed.
+pub fn Staff.is_missing_hours(self, calendar: Calendar, days: Span) -> Bool {
+  var is_work_planned = false
+  for _, person in @people {
+    sheet = person.sheet else continue
+    employed = sheet.span.overlap(days) else continue
+    if sheet.has_record_in(employed) { return false }
+    if calendar.workdays(employed) > 0 { is_work_planned = true }
+  }
+
+  is_work_planned
+}
+
 spec fn has_same_days(person: Person, other: Person) -> Bool {
   person.joined == other.joined
     and person.left == other.left

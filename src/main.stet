@@ -207,6 +207,16 @@ fn report_payroll(options: Payroll) -> Outcome {
 
   staff = load_staff(options.staff, options.hours, calendar)
 
+  // A month's weekly and period overtime depend on the hours before it.
+  if options.month is some(month)
+      and month.days_before(period, options.closing) is some(earlier)
+      and staff.is_missing_hours(calendar, earlier) {
+    fail Failure {
+      outcome: :bad_input,
+      message: "{options.hours}: must cover the period from its start, but has no row before pay month {month}",
+    }
+  }
+
   layout: report.PayLayout = if options.detail { :detail } else { :totals }
   var output = "{layout.header}\n"
   for employee, person in staff.people {

@@ -1157,6 +1157,14 @@ fn expect_months_to_add_up(totals: Str, months: Str, detail: Str) {
   }
 }
 
+// Returns the days on which February and March close.
+fn clerks_closings(closing: Int) -> [Int; 2] { [min(closing, 29) - 20, 9 + closing] }
+
+// Names the pay month that has this day.
+fn clerks_month(day: Int, closing: Int) -> Text {
+  "2028-0{2 + clerks_closings(closing).count(closed => closed < day)}"
+}
+
 // Runs `payroll` on these people's files, in both layouts and for each month, and compares all that
 // it prints with the clerk's tables.
 fn expect_clerks_payroll(
@@ -1168,7 +1176,7 @@ fn expect_clerks_payroll(
   closing: ClosingDay,
   pay_early: Bool = false,
 ) {
-  closings = [min(closing, 29) - 20, 9 + closing]
+  closings = clerks_closings(closing)
   var rows = List<Text>(), detail_rows = List<Text>(), names = Set<Text>()
   for id, person in people {
     employed = List.filled_by(planned.size, day => day).filter(day => person.is_employed(day))
@@ -1178,7 +1186,7 @@ fn expect_clerks_payroll(
     for paid in pay_by_month(
       planned, is_valid, first, worked, closings, standard_day, standard_week, pay_early,
     ) {
-      name = "2028-0{2 + closings.count(day => day < paid.last)}"
+      name = clerks_month(paid.last, closing)
       names.add(name)
       for line in paid.lines {
         times = [line.counted, line.limit, line.earlier, line.paid].map(time_cell).join(",")
@@ -1210,7 +1218,13 @@ fn expect_clerks_payroll(
       expect run_command("{command}{option}")
         == CommandResult { ..totals, stdout: header + expected.join("") }
       for name in names {
-        expect run_command("{command}{option} --month {name}") == CommandResult {
+        outcome = run_command("{command}{option} --month {name}")
+        if starts_late(people, planned, closing, name) {
+          expect outcome == late_start_refusal(name)
+          continue
+        }
+
+        expect outcome == CommandResult {
           ..totals,
           stdout: header + expected.filter(row => row.contains(",{name},")).join(""),
         }
@@ -1323,11 +1337,6 @@ test "a mistake in the hours is named before their late start" with scenarios {
     change_file("hours.csv", "Chiba,2027-05-08", "Doi,2027-05-08")
     expect run_command(may_command) == refusal("hours.csv: Doi isn't on the staff list, on line 22")
   })
-}
-
-// Names the pay month that has this day of the clerk's period.
-fn clerks_month(day: Int, closing: Int) -> Text {
-  "2028-0{2 + [min(closing, 29) - 20, 9 + closing].count(closed => closed < day)}"
 }
 
 // Nobody has a row before the month, though work was planned for someone.

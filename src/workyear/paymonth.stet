@@ -12,6 +12,8 @@ pub type ClosingDay = Int where 1 <= it <= 31, "has to be from 1 to 31"
 // of 9999 may be paid in the year after.
 pub data PayMonth { year: Int, month: Month }
 
+pub PayMonth is Ordered
+
 pub PayMonth is Shown {
   fn text(self) -> Text { "{@year.zero_pad(4)}-{@month.zero_pad(2)}" }
 }
@@ -40,6 +42,13 @@ pub fn PayMonth.has_any(self, days: Span, closing: ClosingDay) -> Bool {
   claim result == any day in days.first..=days.last { pay_month_of(closing, day) == @number() }
 
   split(days, closing).any(span => PayMonth.of(span.first_date(), closing) == self)
+}
+
+// Returns those of the days that are before this month, or none if there aren't any.
+pub fn PayMonth.days_before(self, days: Span, closing: ClosingDay) -> Span? {
+  months = split(days, closing)
+  previous = try months.last_where(span => PayMonth.of(span.first_date(), closing) < self)
+  Span { first: days.first, last: previous.last }
 }
 
 // Divides the days by pay month, earliest first. The first and the last may be only part of one.

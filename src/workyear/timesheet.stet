@@ -38,6 +38,14 @@ pub fn Timesheet.minutes_on(self, day: DayNumber) -> DayMinutes {
   if @span.has(day) { @entries[day - @span.first] else 0 } else { 0 }
 }
 
+// A record of no minutes counts.
+pub fn Timesheet.has_record_in(self, days: Span) -> Bool {
+  require @span.covers(days)
+
+  start = days.first - @span.first
+  @entries[start..start + days.size()].any(entry => entry is not none)
+}
+
 pub fn Timesheet.first_recorded_outside(self, days: Span) -> Date? {
   claim (result is none)
     == every index, entry in @entries { entry is none or days.has(@span.first + index) }
