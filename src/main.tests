@@ -1410,3 +1410,31 @@ test "the planned work and the earlier row may be in any earlier month" with sce
     expect run_command(command).exit_code == 0
   })
 }
+
+fn two_runs_warning(month: Str) -> Text {
+  "workyear: pay month {month} has days outside the period, so run it with the other period's files too\n"
+}
+
+test "a month that starts before the period comes with a warning" with scenarios {
+  with_example(() => {
+    expect run_command("{payroll_command} --closing 20 --month 2027-04") == CommandResult {
+      stdout: """
+        employee,month,first,last,worked,daily,weekly,period,overtime,to_date
+        Aoki,2027-04,2027-04-05,2027-04-20,121:00,1:00,4:00,0:00,5:00,5:00
+        Baba,2027-04,2027-04-05,2027-04-18,100:00,0:00,0:00,20:00,20:00,20:00
+        Chiba,2027-04,2027-04-19,2027-04-20,16:00,0:00,0:00,0:00,0:00,0:00
+
+        """,
+      stderr: two_runs_warning("2027-04"),
+    }
+  })
+}
+
+test "an invalid calendar's breaches follow the warning of two runs" with scenarios {
+  with_example(() => {
+    change_file("calendar.csv", "04-05,10:00", "04-05,10:01")
+    outcome = run_command(may_command)
+    expect outcome.exit_code == 1
+    expect outcome.stderr == two_runs_warning("2027-05") + run_command(overtime_command).stderr
+  })
+}
