@@ -60,7 +60,8 @@ labor specialist should confirm the rules below before anyone is paid by them.
 - Working less than planned on one day never cancels another day's daily overtime, nor one week
   another's weekly overtime. Nobody owes time back.
 - A pay month has only its days within the period. One that two periods share gets rows from each,
-  and `to_date` starts again with the new period.
+  and `to_date` starts again with the new period. Its warning comes before any breaches, and is
+  given whether or not the plant has another period.
 - Days after the last closing date of 9999 are paid in 10000-01, which `--month` can't name.
 - `payroll` doesn't know today's date. Without `--month` it prints every month of the period, and
   those that have no hours yet show no work.

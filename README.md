@@ -89,6 +89,21 @@ is for all of the person's days in the week, and `earlier` is what the closing m
 A missing or bad `--closing` is refused, and so is a `--month` that's malformed or has no day of the
 period.
 
+### A month that two periods share
+A run covers one period, so **a pay month in which a new period starts needs two runs:** one with
+the old period's agreement, calendar and hours, and one with the new period's. Give both the same
+`--closing` and `--month`, and pay each person the sum.
+
+Take a year from April 1 and `--closing 20`. The old year's run of 2028-04 has March 21 to 31, with
+the period overtime that was left for the year's end. The new year's has April 1 to 20.
+
+If the month that `--month` names has days before or after the period, the run prints its table and
+adds this line on standard error, with no change to the exit code:
+
+    workyear: pay month 2028-04 has days outside the period, so run it with the other period's files too
+
+Both of example/'s months get that line. A run without `--month` never does.
+
 ### Paying period overtime early
 Add `--pay-early` to `payroll` to pay period overtime as soon as the limit is passed. Each month
 that closes before a person's last day counts their time in the weeks that have ended, less those
@@ -253,6 +268,7 @@ the printed verdict on the calendar, the printed breaches and the exit code.
   months.
 - Which `--closing` and `--month` options are refused.
 - That `--month` refuses just the hours that start too late, for generated staff and calendars.
+- Which months get the warning of two runs, for periods that start and end around a closing date.
 - How dates, months and times are written, the column headings, all that `check` prints, the warning
   of an invalid calendar, and the exit codes, by examples. One has a whole year of breaches, and a
   script runs a whole year for 4,000 people.

@@ -240,6 +240,12 @@ fn report_payroll(options: Payroll) -> Outcome {
   }
 
   print(output)
+  if options.month is some(month) and not month.is_within(period, options.closing) {
+    io.print_error(
+      "workyear: pay month {month} has days outside the period, so run it with the other period's files too"
+    )
+  }
+
   warn_if_invalid(calendar)
 }
 

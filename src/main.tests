@@ -790,6 +790,7 @@ test "a month's run needs only the hours so far, and no later joining or leaving
         Doi,2027-04,2027-04-14,2027-04-16,30:00,0:00,0:00,0:00,0:00,0:00
 
         """,
+      stderr: two_runs_warning("2027-04"),
     }
   })
 }
@@ -834,6 +835,7 @@ test "a month in which nobody was employed has just the header" with scenarios {
     write_plant("2027-04-05", split_week_plan, [("Baba,,2027-04-16", "9")])
     expect run_command("{payroll_command} --closing 16 --month 2027-05") == CommandResult {
       stdout: "employee,month,first,last,worked,daily,weekly,period,overtime,to_date\n",
+      stderr: two_runs_warning("2027-05"),
     }
   })
 }
@@ -949,7 +951,7 @@ test "a month's rows are the same as in the whole table, however an id is quoted
     rows = whole.filter(row => csv.rows(row, ',')[0][1] == month)
     expect rows.size >= 4
     expect run_command("{command} --month {month}")
-      == CommandResult { stdout: whole[0] + rows.join("") }
+      == CommandResult { stdout: whole[0] + rows.join(""), stderr: two_runs_warning(month) }
   })
 }
 
@@ -1044,6 +1046,7 @@ test "a month's run pays early from only the hours so far" with scenarios {
           Endo,2027-04,2027-04-05,2027-04-25,124:00,0:00,0:00,4:00,4:00,4:00
 
           """,
+        stderr: two_runs_warning("2027-04"),
       }
   })
 }
@@ -1227,6 +1230,7 @@ fn expect_clerks_payroll(
         expect outcome == CommandResult {
           ..totals,
           stdout: header + expected.filter(row => row.contains(",{name},")).join(""),
+          stderr: two_runs_warning(name) + totals.stderr,  // No month fits in 17 days.
         }
       }
     }
@@ -1306,7 +1310,7 @@ test "one earlier row is enough, even of 0:00 for someone else" with scenarios {
       "Chiba,2027-05-08,7:30\nChiba,2027-04-20,0:00",
     )
     outcome = run_command(may_command)
-    expect outcome.exit_code == 0
+    expect (outcome.exit_code, outcome.stderr) == (0, two_runs_warning("2027-05"))
     expect outcome.stdout == """
       employee,month,first,last,worked,daily,weekly,period,overtime,to_date
       Aoki,2027-05,2027-04-21,2027-05-09,86:00,1:00,0:00,0:00,1:00,1:00

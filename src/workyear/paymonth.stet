@@ -1,7 +1,7 @@
 // Pay months, each of which ends on a closing date.
 pub module
 
-import time { Date, DayNumber, Month, YearMonth }
+import time { Date, DayNumber, Month, YearMonth, days_in_month }
 import ./months { is_closing_date, pay_month_of }
 import ./span { Span }
 
@@ -42,6 +42,18 @@ pub fn PayMonth.has_any(self, days: Span, closing: ClosingDay) -> Bool {
   claim result == any day in days.first..=days.last { pay_month_of(closing, day) == @number() }
 
   split(days, closing).any(span => PayMonth.of(span.first_date(), closing) == self)
+}
+
+// Returns true if every day of this month is one of these days.
+pub fn PayMonth.is_within(self, days: Span, closing: ClosingDay) -> Bool {
+  split(days, closing)
+    .any(span => PayMonth.of(span.first_date(), closing) == self and span.size() == @size(closing))
+}
+
+// Counts the days after the previous month's closing date, up to this month's.
+fn PayMonth.size(self, closing: ClosingDay) -> Int {
+  previous_size = if @month == 1 { 31 } else { days_in_month(@year, @month - 1) }
+  max(previous_size - closing, 0) + min(closing, days_in_month(@year, @month))
 }
 
 // Returns those of the days that are before this month, or none if there aren't any.

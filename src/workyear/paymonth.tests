@@ -33,6 +33,18 @@ test "pay months run from the first date that there is to the last" {
     == ["9999-12: 9999-12-20", "10000-01: 9999-12-21 to 9999-12-31"]
 }
 
+test "the first and last months that there are may be whole" {
+  for (first, last) in [("0000-01-01", "0000-01-31"), ("9999-12-01", "9999-12-31")] {
+    for closing in 1..=31 {
+      for day in [first, last] {
+        // November has no 31st, so a December that closes on the 30th starts on the 1st.
+        is_whole = closing == 31 or (closing == 30 and day == "9999-12-01")
+        expect PayMonth.of(date(day), closing).is_within(dates(first, last), closing) == is_whole
+      }
+    }
+  }
+}
+
 test "every day is in the month of the next closing date" {
   closing = ClosingDay(each(1..32))
   var expected = List<Text>(), first = date("2026-12-02")
