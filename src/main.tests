@@ -1469,3 +1469,19 @@ test "a month comes with a warning just when its rows leave out some of its days
     }
   })
 }
+
+fn line_break_refusal(name: Str, line: Int) -> CommandResult {
+  refusal("{name}: a cell has a line break, or a quote isn't closed, on line {line}")
+}
+
+test "two ditto marks are refused, and don't swallow a row" with scenarios {
+  with_example(() => {
+    change_file("hours.csv", "\n", ",\n")
+    change_file("hours.csv", "hours,", "hours,note")
+    for row in ["Aoki,2027-04-06,11:00,", "Aoki,2027-04-07,10:00,"] {
+      change_file("hours.csv", row, "{row}\"")
+    }
+
+    expect run_command(overtime_command) == line_break_refusal("hours.csv", 3)
+  })
+}
