@@ -307,12 +307,17 @@ fn DateRange.span(self) -> Span {
   Span.between(@first, @last) else panic("a range's dates are in order")
 }
 
-// A `Row` was made from each of the rows that follow the text's header.
+// A `Row` was made for each line after the text's header that isn't blank.
 spec fn read_every_row<Row: csv.Csv + Owned>(text: Str) -> Bool {
   csv.Reader.decode<Row> never failed and any csv.named_reader(source) returned reader {
-    source == text and csv.Reader.decode<Row>.calls.size == rows_left(reader)
+    source == text
+      and csv.Reader.decode<Row>.calls.size == rows_left(reader)
+      and csv.Reader.decode<Row>.calls.size
+        == max(filled_lines(text.trim_prefix("\u{feff}")) - 1, 0)
   }
 }
+
+spec fn filled_lines(text: [u8]) -> Int { text.line_list().count(line => line.size > 0) }
 
 spec fn rows_left(reader: csv.Reader) -> Int { csv.table_of(reader.remaining(), ',').size }
 

@@ -14,6 +14,13 @@ const example_agreement: Str = embed "../example/agreement.json"
 const example_calendar: Str = embed "../example/calendar.csv"
 const example_staff: Str = embed "../example/staff.csv"
 const example_hours: Str = embed "../example/hours.csv"
+
+const example_tables: [(Str, Str); 3] = [
+  ("calendar.csv", example_calendar),
+  ("staff.csv", example_staff),
+  ("hours.csv", example_hours),
+]
+
 const check_command = "check agreement.json calendar.csv"
 const overtime_command = "overtime agreement.json calendar.csv staff.csv hours.csv"
 const payroll_command = "payroll agreement.json calendar.csv staff.csv hours.csv"
@@ -236,11 +243,7 @@ test "files saved on Windows are read" with scenarios {
 }
 
 test "every row counts, however the file is laid out" with scenarios {
-  (name, text) = each(
-    ("calendar.csv", example_calendar),
-    ("staff.csv", example_staff),
-    ("hours.csv", example_hours),
-  )
+  (name, text) = each(example_tables)
   lines = text.lines()
   relaid = each(
     lines.join("\n"),
@@ -1483,5 +1486,45 @@ test "two ditto marks are refused, and don't swallow a row" with scenarios {
     }
 
     expect run_command(overtime_command) == line_break_refusal("hours.csv", 3)
+  })
+}
+
+table Note      | cell: Str        | fits_line: Bool {
+  empty         | ""               | true
+  quoted_comma  | `"line 2, days"` | true
+  doubled_quote | `""""`           | true
+  ditto         | `"`              | false
+  open_quote    | `"5"" zip`       | false
+  line_feed     | "\"one\ntwo\""   | false
+  windows_break | "\"one\r\ntwo\"" | false
+  lone_return   | "\"one\rtwo\""   | false
+}
+
+// The notes go on the header and the first rows.
+test "a file is refused at its first row with a line break, and no other note changes anything" (
+  notes: [Note?; 4],
+  is_first_column: Bool,
+) with scenarios {
+  with_example(() => {
+    expected = run_command(overtime_command)
+    for (name, text) in example_tables {
+      var lines = List<Text>()
+      for index, line in text.lines() {
+        cell = if notes.get(index) is some(some(note)) { note.cell } else { "note" }
+        lines.push(if is_first_column { "{cell},{line}" } else { "{line},{cell}" })
+      }
+
+      for ending in ["\n", "\r\n", "\n\r\n"] {
+        write_file(name, lines.join(ending))
+        outcome = run_command(overtime_command)
+        if notes.find_where(note => note?.fits_line == false) is some(index) {
+          expect outcome == line_break_refusal(name, 1 + index * ending.count("\n"))
+        } else {
+          expect outcome == expected
+        }
+      }
+
+      write_file(name, text)
+    }
   })
 }
