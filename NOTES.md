@@ -33,6 +33,8 @@ labor specialist should confirm the rules below before anyone is paid by them.
 11. A person's pay months add up to their totals, for time worked and for each pass, and no figure
     is negative.
 12. A pay month's detail adds up to its row, pass by pass.
+13. After its header, every line of an accepted calendar, staff list or hours that isn't blank is
+    read as one row.
 
 ## Other rules
 - If both the standard day and the standard week are over their ceilings, the refusal names the day.
@@ -73,6 +75,8 @@ labor specialist should confirm the rules below before anyone is paid by them.
   was employed in that month.
 - Someone on the staff list who wasn't employed during the period gets no row.
 - A file is read as it stands, and needs no final newline or control total.
+- A line break in a cell is a CR, an LF or both. A line of only spaces or commas isn't blank, and is
+  refused.
 - Employee ids are compared and printed exactly as written, except that one that a spreadsheet would
   run as a formula is printed with a ' before it. There's no byte-order mark, so Excel may turn 007
   into 7 and garble Japanese names.

@@ -24,6 +24,8 @@ anyone is paid by them.
   work, and a missing leaving date means that the person stayed.
 - `--month` refuses hours that leave out all of the earlier months. Hours that are only partly
   missing still count as no work.
+- No cell of a CSV file may hold a line break, even in the header or an ignored column, since two
+  ditto marks (`"`) would swallow rows. So a real note of two lines is refused too.
 - Work on the statutory weekly holiday isn't marked, and may count as regular time.
 
 ## The command
@@ -237,7 +239,8 @@ the printed verdict on the calendar, the printed breaches and the exit code.
 - Each limit, the period and every busy season in the agreement file reach the library unchanged.
 - No calendar is judged, and nobody is settled, by a standard day over 8:00 or a standard week over
   40:00.
-- No row of the calendar, the staff list or the hours is skipped.
+- The calendar, the staff list and the hours each give as many rows as they have lines after the
+  header that aren't blank. Splitting a line into its cells is only tested.
 - Each day of the calendar has the hours of the row for that date.
 - Each row of hours is put on that person's timesheet for that date, and no other time is.
 - Everyone who was employed during the period is settled, from their own filled timesheet and under
@@ -257,7 +260,7 @@ the printed verdict on the calendar, the printed breaches and the exit code.
 
 ## What's only tested
 - Opening and parsing the files, and that good files are accepted. These are tested with good,
-  mistaken and damaged input.
+  mistaken and damaged input, and the refusal of line breaks with generated notes.
 - That each person's rows are printed, once and in order. The command's whole output, with and
   without `--detail`, is compared with a model that files one minute at a time, for generated staff
   and standard hours, and for every joining and leaving date in and around a short period. The

@@ -1,6 +1,7 @@
 // Reads the office's files into the library's types.
 import csv
 import json { Json }
+import system
 import time { Date }
 import ./hours { Hours, format_minutes }
 import ./workyear/agreement { Agreement, Period }
@@ -130,14 +131,14 @@ pub fn read_calendar(text: Str, take agreement: Agreement) -> Calendar {
   claim if succeeds { result.agreement == old agreement }
   claim if succeeds { read_every_row<CalendarRow>(text) }
   claim if succeeds {
-    every csv.Reader.decode<CalendarRow>(_, _) returned row {
+    every csv.LineReader.decode<CalendarRow>(_, _) returned row {
       result.planned.get(row.date.day_number() - result.agreement.period.first) == row.hours.minutes
     }
   }
 
   claim if succeeds {
     every index in 0..result.planned.size {
-      any csv.Reader.decode<CalendarRow>(_, _) returned row {
+      any csv.LineReader.decode<CalendarRow>(_, _) returned row {
         row.date.day_number() == result.agreement.period.first + index
       }
     }
@@ -153,7 +154,7 @@ fn read_plan(text: Str, period: Span) -> Timesheet {
   claim if succeeds { result.span == period }
   claim if succeeds { read_every_row<CalendarRow>(text) }
   claim if succeeds {
-    every csv.Reader.decode<CalendarRow>(_, _) returned row {
+    every csv.LineReader.decode<CalendarRow>(_, _) returned row {
       period.has(row.date.day_number())
         and result.entries[row.date.day_number() - period.first] == row.hours.minutes
     }
@@ -161,7 +162,7 @@ fn read_plan(text: Str, period: Span) -> Timesheet {
 
   claim if succeeds {
     every index, entry in result.entries {
-      entry is none or any csv.Reader.decode<CalendarRow>(_, _) returned row {
+      entry is none or any csv.LineReader.decode<CalendarRow>(_, _) returned row {
         row.date.day_number() == period.first + index
       }
     }
@@ -193,7 +194,7 @@ pub fn read_staff(text: Str, agreement: Agreement) -> Staff {
   }
 
   claim if succeeds {
-    every csv.Reader.decode<StaffRow>(_, _) returned row { result.people.has(row.employee) }
+    every csv.LineReader.decode<StaffRow>(_, _) returned row { result.people.has(row.employee) }
   }
 
   claim if succeeds {
@@ -221,7 +222,7 @@ pub fn read_staff(text: Str, agreement: Agreement) -> Staff {
 // A row that was read from the staff list names this employee, and `employed` is the days that
 // `days_employed` gives for that row's dates.
 pub spec fn is_listed(agreement: Agreement, employee: Str, employed: Span?) -> Bool {
-  any csv.Reader.decode<StaffRow>(_, _) returned row {
+  any csv.LineReader.decode<StaffRow>(_, _) returned row {
     row.employee == employee
       and employed == agreement.days_employed(joined: row.joined, left: row.left)
   }
@@ -238,7 +239,7 @@ pub fn Staff.read_hours(edit self, text: Str) {
 
   // Every row is recorded for its employee and date, and nothing else changes.
   claim if succeeds {
-    every csv.Reader.decode<HoursRow>(_, _) returned row {
+    every csv.LineReader.decode<HoursRow>(_, _) returned row {
       @recorded(row.employee, row.date.day_number()) == row.hours.minutes
     }
   }
@@ -246,7 +247,7 @@ pub fn Staff.read_hours(edit self, text: Str) {
   claim every employee: Text {
     every day: Int {
       @recorded(employee, day) == (old self).recorded(employee, day)
-        or any csv.Reader.decode<HoursRow>(_, _) returned row {
+        or any csv.LineReader.decode<HoursRow>(_, _) returned row {
           row.employee == employee and row.date.day_number() == day
         }
     }
@@ -309,21 +310,18 @@ fn DateRange.span(self) -> Span {
 
 // A `Row` was made for each line after the text's header that isn't blank.
 spec fn read_every_row<Row: csv.Csv + Owned>(text: Str) -> Bool {
-  csv.Reader.decode<Row> never failed and any csv.named_reader(source) returned reader {
-    source == text
-      and csv.Reader.decode<Row>.calls.size == rows_left(reader)
-      and csv.Reader.decode<Row>.calls.size
-        == max(filled_lines(text.trim_prefix("\u{feff}")) - 1, 0)
-  }
+  csv.LineReader.decode<Row> never failed
+    and csv.LineReader.decode<Row>.calls.size
+      == max(filled_lines(text.trim_prefix("\u{feff}")) - 1, 0)
 }
 
 spec fn filled_lines(text: [u8]) -> Int { text.line_list().count(line => line.size > 0) }
 
-spec fn rows_left(reader: csv.Reader) -> Int { csv.table_of(reader.remaining(), ',').size }
-
 // Passes each row of a CSV file to `handle`, and adds the line's number to its failure.
 fn for_each_row<Row: csv.Csv + Owned>(text: Str, handle: fn(Row) fails Invalid) {
-  var reader = csv.named_reader(text, ',') catch e { fail Invalid { message: "{e}" } }
+  var reader = csv.named_line_reader_with(csv.Options { max_row_bytes: system.no_limit })
+  var rest = text.trim_prefix("\u{feff}")
+  _ = read_line(edit reader, edit rest)  // This is the header.
 
   // Without this, an empty file would pass for one with no rows.
   for name in csv.column_names<Row>() {
@@ -332,14 +330,50 @@ fn for_each_row<Row: csv.Csv + Owned>(text: Str, handle: fn(Row) fails Invalid) 
     }
   }
 
-  spec row_count = rows_left(reader)
-  while (reader.next() catch e { fail Invalid { message: "{e}" } }) {
-    invariant csv.Reader.decode<Row>.calls.size + rows_left(reader) == row_count
-    invariant reader.separator_byte() == ',' and not reader.is_exact()
+  spec row_count = filled_lines(rest)
+  while read_line(edit reader, edit rest) {
+    invariant csv.LineReader.decode<Row>.calls.size + filled_lines(rest) == row_count
 
     row = reader.decode<Row>() catch e { fail Invalid { message: "{e}" } }
     handle(row) catch e {
       fail Invalid { message: "{e.message}, on line {reader.line}" }
     }
   }
+}
+
+// Reads the next line of `rest` that isn't blank, or returns false if there's none. It has to be a
+// whole row. CSV lets a quoted cell span lines, but then two stray quotes would swallow rows.
+fn read_line(edit reader: csv.LineReader, edit rest: Str) -> Bool {
+  claim if succeeds { filled_lines(rest) == filled_lines(old rest) - Int(result) }
+  claim if succeeds { result or rest.is_empty() }
+
+  while not rest.is_empty() {
+    invariant filled_lines(rest) == filled_lines(old rest)
+
+    line = take_line(edit rest)
+    if reader.add_line(line) is :invalid(kind) {
+      fail Invalid { message: "{csv.ParseError { line: reader.line, kind }}" }
+    }
+
+    if reader.is_mid_row() or line.has('\r') {
+      fail Invalid {
+        message: "a cell has a line break, or a quote isn't closed, on line {reader.line}",
+      }
+    }
+
+    if not line.is_empty() { return true }
+  }
+
+  false
+}
+
+// Removes the first line, and returns it without its ending. Unlike `lines`, this needs no memory
+// for a list of them all.
+fn take_line(edit rest: Str) -> Str {
+  require not rest.is_empty()
+  claim (old rest).bytes.line_list() == [result.bytes] + rest.bytes.line_list()
+
+  (line, after) = rest.cut('\n')
+  rest = after else ""
+  if after is none { line } else { line.trim_suffix("\r") }
 }

@@ -1528,3 +1528,12 @@ test "a file is refused at its first row with a line break, and no other note ch
     }
   })
 }
+
+test "a line may be of any length" with scenarios {
+  with_example(() => {
+    write_file("hours.csv", "employee,date,hours\nAoki,2027-04-06,11\n")
+    expected = run_command(overtime_command)
+    write_file("hours.csv", "employee,date,hours,note\nAoki,2027-04-06,11,{"x".repeat(1 << 20)}\n")
+    expect run_command(overtime_command) == expected
+  })
+}
