@@ -1537,3 +1537,16 @@ test "a line may be of any length" with scenarios {
     expect run_command(overtime_command) == expected
   })
 }
+
+test "a second month or closing day is refused, even with the same value" with scenarios {
+  (options, repeated) = each(
+    ("--closing 20 --month 2027-04 --month 2027-05", "--month"),
+    ("--month=2027-04 --closing 20 --month 2027-04", "--month"),
+    ("--closing 15 --closing 20", "--closing"),
+    ("--closing 20 --month 2027-04 --closing=20", "--closing"),
+  )
+  with_example(() => {
+    expect run_command("{payroll_command} {options}")
+      == refusal("{repeated} was given twice (see --help)")
+  })
+}
