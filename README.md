@@ -89,7 +89,7 @@ is for all of the person's days in the week, and `earlier` is what the closing m
     Aoki,2027-05,2027-04-05,2027-05-09,period,201:00,200:00,0:00,1:00
 
 A missing or bad `--closing` is refused, and so is a `--month` that's malformed or has no day of the
-period.
+period. Any option that's given twice is refused, even with the same value.
 
 ### A month that two periods share
 A run covers one period, so **a pay month in which a new period starts needs two runs:** one with

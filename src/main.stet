@@ -304,7 +304,7 @@ fn run(command: Command) -> Outcome {
 }
 
 fn main() -> u8 {
-  options = cli.read<Options>("workyear") catch e { return cli.report(e) }
+  options = cli.read<Options>("workyear", reject_repeats: true) catch e { return cli.report(e) }
   outcome = run(options.command) catch e {
     return io.report(e.outcome.exit_code, "workyear: {system.unquoted_line(e.message)}")
   }
