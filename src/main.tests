@@ -1550,3 +1550,41 @@ test "a second month or closing day is refused, even with the same value" with s
       == refusal("{repeated} was given twice (see --help)")
   })
 }
+
+// Adds `names` to the end of a file's header, and `cells` to the end of each row.
+fn add_columns(text: Str, names: Str, cells: Str) -> Text {
+  lines = text.lines()
+  "{lines[0]},{names}\n" + lines[1..].map(line => "{line},{cells}\n").join("")
+}
+
+test "a time clock's file is read, though its other columns share names" with scenarios {
+  with_example(() => {
+    write_file("calendar.csv", add_columns(example_calendar, "note,note", ","))
+    staff = add_columns(example_staff, "note,note", `"line 2, days",""""`)
+    write_file("staff.csv", staff.replace("\n", "\r\n"))
+    write_file(
+      "hours.csv",
+      "employee,date,in,out,in,out,hours\nAoki,2027-04-06,8:00,12:00,13:00,20:00,11:00\n",
+    )
+    expect run_command(overtime_command) == CommandResult {
+      stdout: """
+        employee,first,last,worked,regular,daily,weekly,period,overtime
+        Aoki,2027-04-05,2027-05-09,11:00,10:00,1:00,0:00,0:00,1:00
+        Baba,2027-04-05,2027-04-18,0:00,0:00,0:00,0:00,0:00,0:00
+        Chiba,2027-04-19,2027-05-09,0:00,0:00,0:00,0:00,0:00,0:00
+
+        """,
+    }
+  })
+}
+
+test "a needed column that appears twice is refused by name" with scenarios {
+  (name, text) = each(example_tables)
+  with_example(() => {
+    for column in text.lines()[0].split(',') {
+      write_file(name, add_columns(text, column, ""))
+      expect run_command(overtime_command)
+        == refusal("{name}: the header has more than one column named {column}")
+    }
+  })
+}
