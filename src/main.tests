@@ -1588,3 +1588,46 @@ test "a needed column that appears twice is refused by name" with scenarios {
     }
   })
 }
+
+// There are few, so that they often repeat, and most look like the name of a needed column.
+table Ignored | heading: Str {
+  unnamed     | ""
+  note        | "note"
+  quoted_note | `"note"`
+  capitalized | "Date"
+  padded      | " hours"
+  plural      | "employees"
+  two_in_one  | `"joined,left"`
+}
+
+type IgnoredColumns = List<Ignored> where it.size <= 6
+
+test "the names of the ignored columns never change an answer" (
+  before: IgnoredColumns,
+  after: IgnoredColumns,
+) with scenarios {
+  with_example(() => {
+    expected = run_command(overtime_command)
+    for (name, text) in example_tables {
+      // A name that only another kind of file needs is ignored too.
+      foreign = if name == "staff.csv" { "hours" } else { "left" }
+      var widened = ""
+      for index, line in text.lines() {
+        for column in before {
+          widened.add(if index == 0 { "{column.heading}," } else { "1," })
+        }
+
+        widened.add(line)
+        for column in after {
+          widened.add(if index == 0 { ",{column.heading}" } else { ",1" })
+        }
+
+        widened.add("\n")
+      }
+
+      write_file(name, add_columns(widened, "{foreign},{foreign}", "1,1"))
+    }
+
+    expect run_command(overtime_command) == expected
+  })
+}
