@@ -35,6 +35,7 @@ labor specialist should confirm the rules below before anyone is paid by them.
 12. A pay month's detail adds up to its row, pass by pass.
 13. After its header, every line of an accepted calendar, staff list or hours that isn't blank is
     read as one row.
+14. The names of the ignored columns never change an answer.
 
 ## Other rules
 - If both the standard day and the standard week are over their ceilings, the refusal names the day.

@@ -135,8 +135,9 @@ and not remembered. So adding the option late can leave some overtime unpaid, an
 pay some twice.
 
 ### The files
-Files are UTF-8, and rows and columns may be in any order. Other columns are ignored. Write dates as
-`2027-04-05`, and times as `8:30` or `8`, with breaks already taken off.
+Files are UTF-8, and rows and columns may be in any order. Each of the columns below has to appear
+just once, and other columns are ignored, whatever their names. Write dates as `2027-04-05`, and
+times as `8:30` or `8`, with breaks already taken off.
 
 | File | Columns | |
 |-|-|-|
@@ -261,6 +262,7 @@ the printed verdict on the calendar, the printed breaches and the exit code.
 ## What's only tested
 - Opening and parsing the files, and that good files are accepted. These are tested with good,
   mistaken and damaged input, and the refusal of line breaks with generated notes.
+- That the names of the ignored columns never change an answer, with generated headers.
 - That each person's rows are printed, once and in order. The command's whole output, with and
   without `--detail`, is compared with a model that files one minute at a time, for generated staff
   and standard hours, and for every joining and leaving date in and around a short period. The

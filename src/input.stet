@@ -319,16 +319,14 @@ spec fn filled_lines(text: [u8]) -> Int { text.line_list().count(line => line.si
 
 // Passes each row of a CSV file to `handle`, and adds the line's number to its failure.
 fn for_each_row<Row: csv.Csv + Owned>(text: Str, handle: fn(Row) fails Invalid) {
-  var reader = csv.named_line_reader_with(csv.Options { max_row_bytes: system.no_limit })
+  var reader = csv.named_line_reader_with(csv.Options {
+    header_rules: csv.HeaderRules { duplicate_names: :first },
+    max_row_bytes: system.no_limit,
+  })
+
   var rest = text.trim_prefix("\u{feff}")
   _ = read_line(edit reader, edit rest)  // This is the header.
-
-  // Without this, an empty file would pass for one with no rows.
-  for name in csv.column_names<Row>() {
-    if not reader.names.has(name) {
-      fail Invalid { message: "the header has no column named {name}" }
-    }
-  }
+  check_header(reader.names, needed: csv.column_names<Row>())
 
   spec row_count = filled_lines(rest)
   while read_line(edit reader, edit rest) {
@@ -337,6 +335,21 @@ fn for_each_row<Row: csv.Csv + Owned>(text: Str, handle: fn(Row) fails Invalid) 
     row = reader.decode<Row>() catch e { fail Invalid { message: "{e}" } }
     handle(row) catch e {
       fail Invalid { message: "{e.message}, on line {reader.line}" }
+    }
+  }
+}
+
+// Each needed column has to be there just once, even in a file with no rows, or an empty file would
+// pass for one. The other columns may have any names.
+fn check_header(names: [Text], needed: [Text]) {
+  for column in needed {
+    count = names.count(name => name == column)
+    if count == 0 {
+      fail Invalid { message: "the header has no column named {column}" }
+    }
+
+    if count > 1 {
+      fail Invalid { message: "the header has more than one column named {column}" }
     }
   }
 }
