@@ -1,14 +1,6 @@
 # Notes
 
 ## Open questions about the spec
-**Should `--pay-early` use a leaving date that's after the closing date?** Its ticket takes off the
-limit for the days employed, as in `overtime --detail`. But a leaving date that's entered later
-would then lower that limit and change a closed month, against rule 10, which the ticket doesn't
-name. So the rule is kept: a month that closes before someone's last day uses the limit for staying
-to the period's end. This differs from the ticket only for those who leave after that closing date
-and before the period's last day. They may get less early, and their last month pays the rest. To
-use their leaving date, the owner would have to relax rule 10, or record when each date was known.
-
 The spec is a short brief. Where it's silent, the program follows Japan's one-year variable working
 hours system (Labor Standards Act, articles 32-4 and 32-4-2), from memory and not from the text. A
 labor specialist should confirm the rules below before anyone is paid by them.
@@ -36,6 +28,7 @@ labor specialist should confirm the rules below before anyone is paid by them.
 13. After its header, every line of an accepted calendar, staff list or hours that isn't blank is
     read as one row.
 14. The names of the ignored columns never change an answer.
+15. `--pay-early` never uses a leaving date that's after the closing date.
 
 ## Other rules
 - If both the standard day and the standard week are over their ceilings, the refusal names the day.
