@@ -240,8 +240,9 @@ the printed verdict on the calendar, the printed breaches and the exit code.
 - Each limit, the period and every busy season in the agreement file reach the library unchanged.
 - No calendar is judged, and nobody is settled, by a standard day over 8:00 or a standard week over
   40:00.
-- The calendar, the staff list and the hours each give as many rows as they have lines after the
-  header that aren't blank. Splitting a line into its cells is only tested.
+- Every line of the calendar, the staff list and the hours is parsed, and each file gives as many
+  rows as it has lines after the header that aren't blank. Splitting a line into its cells is only
+  tested.
 - Each day of the calendar has the hours of the row for that date.
 - Each row of hours is put on that person's timesheet for that date, and no other time is.
 - Everyone who was employed during the period is settled, from their own filled timesheet and under

@@ -308,11 +308,20 @@ fn DateRange.span(self) -> Span {
   Span.between(@first, @last) else panic("a range's dates are in order")
 }
 
-// A `Row` was made for each line after the text's header that isn't blank.
+// Each of the text's lines was parsed, and a `Row` was made for each one after the header that
+// isn't blank.
 spec fn read_every_row<Row: csv.Csv + Owned>(text: Str) -> Bool {
-  csv.LineReader.decode<Row> never failed
-    and csv.LineReader.decode<Row>.calls.size
-      == max(filled_lines(text.trim_prefix("\u{feff}")) - 1, 0)
+  body = text.trim_prefix("\u{feff}")
+  is_parsed_up_to(body, "")
+    and csv.LineReader.decode<Row> never failed
+    and csv.LineReader.decode<Row>.calls.size == max(filled_lines(body) - 1, 0)
+}
+
+// Each line of `text` has been given to the parser as it was written, or is still in `rest`.
+spec fn is_parsed_up_to(text: [u8], rest: [u8]) -> Bool {
+  every line in text.line_list() {
+    rest.line_list().has(line) or any csv.LineReader.add_line(_, added) returned _ { added == line }
+  }
 }
 
 spec fn filled_lines(text: [u8]) -> Int { text.line_list().count(line => line.size > 0) }
@@ -324,13 +333,15 @@ fn for_each_row<Row: csv.Csv + Owned>(text: Str, handle: fn(Row) fails Invalid) 
     max_row_bytes: system.no_limit,
   })
 
-  var rest = text.trim_prefix("\u{feff}")
+  body = text.trim_prefix("\u{feff}")
+  var rest = body
   _ = read_line(edit reader, edit rest)  // This is the header.
   check_header(reader.names, needed: csv.column_names<Row>())
 
   spec row_count = filled_lines(rest)
   while read_line(edit reader, edit rest) {
     invariant csv.LineReader.decode<Row>.calls.size + filled_lines(rest) == row_count
+    invariant is_parsed_up_to(body, rest)
 
     row = reader.decode<Row>() catch e { fail Invalid { message: "{e}" } }
     handle(row) catch e {
@@ -359,9 +370,11 @@ fn check_header(names: [Text], needed: [Text]) {
 fn read_line(edit reader: csv.LineReader, edit rest: Str) -> Bool {
   claim if succeeds { filled_lines(rest) == filled_lines(old rest) - Int(result) }
   claim if succeeds { result or rest.is_empty() }
+  claim if succeeds { is_parsed_up_to(old rest, rest) }
 
   while not rest.is_empty() {
     invariant filled_lines(rest) == filled_lines(old rest)
+    invariant is_parsed_up_to(old rest, rest)
 
     line = take_line(edit rest)
     if reader.add_line(line) is :invalid(kind) {
