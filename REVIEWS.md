@@ -1,4 +1,6 @@
 # Reviews
+Each review describes the commit that it names. A ticket has since settled the bug and items 1, 3
+and 5 in the review of 7500e41, and items 1 and 4 in that of 63ce777.
 
 ## 2027-01-07, of 7500e41
 This looked where the review of 63ce777, below, didn't. **It found one small bug, in which a good
