@@ -12,11 +12,15 @@ in three passes. Each pass sees only the time that the one before it left.
 
 A week's plan counts only for the days that the person was employed. If the period's last week is
 short, as a year's always is, its standard hours are prorated. If the calendar breaks the agreement,
-its long days and weeks count for nothing. These and the other choices that the spec left open are
-in NOTES.md. The results are times, and not pay. A labor specialist should confirm the rules before
-anyone is paid by them.
+its long days and weeks count for nothing. The results are times, and not pay.
+
+Where SPEC.md is silent, the program follows Japan's one-year variable working hours system (Labor
+Standards Act, articles 32-4 and 32-4-2), from memory and not from the text. A labor specialist
+should confirm the rules here and in NOTES.md before anyone is paid by them.
 
 ## Limits to know of
+- The period is at most a year.
+- Weeks start on the period's first weekday, and no other can be chosen.
 - Each id has one spell of employment, and two ids never share a weekly limit. So someone whose
   contract is renewed without a break should keep one id.
 - Runs of workdays and of long weeks aren't followed from one period into the next.
