@@ -23,6 +23,8 @@ should confirm the rules here and in NOTES.md before anyone is paid by them.
 - Weeks start on the period's first weekday, and no other can be chosen.
 - Each id has one spell of employment, and two ids never share a weekly limit. So someone whose
   contract is renewed without a break should keep one id.
+- A leaving date that's entered after its month was paid, or a `--closing` that's changed within a
+  period, can leave a leaver's settlement unpaid, with no later row to show it.
 - Runs of workdays and of long weeks aren't followed from one period into the next.
 - A file is read as it stands, so one that was cut short may be accepted. Missing hours count as no
   work, and a missing leaving date means that the person stayed.
