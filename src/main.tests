@@ -3,83 +3,17 @@ import csv
 import server/scenarios {
   CommandResult, read_file, read_file_bytes, run_command, start_command, write_file,
 }
+import ./command_tests/office {
+  change_file, change_period, change_standards, check_command, example_agreement, example_calendar,
+  example_hours, example_staff, example_tables, late_start_refusal, overtime_command,
+  payroll_command, refusal, time_cell, two_runs_warning, with_example, write_plant,
+}
 import ./hours { Hours }
 import ./workyear/agreement { WeekMinutes }
 import ./workyear/clerk { Filed, add_up, file_by_day, pay_by_month }
 import ./workyear/fixtures { date }
 import ./workyear/paymonth { ClosingDay }
 import ./workyear/timesheet { DayMinutes }
-
-const example_agreement: Str = embed "../example/agreement.json"
-const example_calendar: Str = embed "../example/calendar.csv"
-const example_staff: Str = embed "../example/staff.csv"
-const example_hours: Str = embed "../example/hours.csv"
-
-const example_tables: [(Str, Str); 3] = [
-  ("calendar.csv", example_calendar),
-  ("staff.csv", example_staff),
-  ("hours.csv", example_hours),
-]
-
-const check_command = "check agreement.json calendar.csv"
-const overtime_command = "overtime agreement.json calendar.csv staff.csv hours.csv"
-const payroll_command = "payroll agreement.json calendar.csv staff.csv hours.csv"
-
-fn with_example(scene: fn()) {
-  scenarios.run(
-    main,
-    autostart: false,
-    files: [
-      ("agreement.json", example_agreement.bytes),
-      ("calendar.csv", example_calendar.bytes),
-      ("staff.csv", example_staff.bytes),
-      ("hours.csv", example_hours.bytes),
-    ],
-    scene,
-  )
-}
-
-fn change_file(name: Str, before: Str, after: Str) {
-  text = read_file(name) else panic("the example has that file")
-  expect text.contains(before)
-  write_file(name, text.replace(before, after))
-}
-
-fn change_period(first: Str, last: Str) {
-  change_file(
-    "agreement.json",
-    `"2027-04-05", "last": "2027-05-09"`,
-    "\"{first}\", \"last\": \"{last}\"",
-  )
-}
-
-fn change_standards(day: Int, week: Int) {
-  change_file("agreement.json", `day": "8:00`, `day": "` + time_cell(day))
-  change_file("agreement.json", `week": "40:00`, `week": "` + time_cell(week))
-}
-
-// Writes a period that starts on the example's first day, and has no busy season. `planned` and
-// `worked` have a word for each day, and - means that the day has no row.
-fn write_one_person(staff_row: Str, planned: Str, worked: Str) {
-  plan = planned.words().list()
-  dates = date("2027-04-05").through(date("2027-05-09"))[..plan.size]
-  var calendar = "date,hours\n", hours = "employee,date,hours\n"
-  for day, work in worked.words().list() {
-    calendar.add("{dates[day]},{plan[day]}\n")
-    if work != "-" { hours.add("{staff_row.cut(',').0},{dates[day]},{work}\n") }
-  }
-
-  change_file("agreement.json", `[{ "first": "2027-04-05", "last": "2027-04-18" }]`, "[]")
-  change_file("agreement.json", `"max_workdays": 26`, `"max_workdays": 12`)
-  change_period("2027-04-05", "{dates[plan.size - 1]}")
-  write_file("calendar.csv", calendar)
-  write_file("staff.csv", "employee,joined,left\n{staff_row}\n")
-  write_file("hours.csv", hours)
-}
-
-fn refusal(message: Str) -> CommandResult {
-  CommandResult { exit_code: 2, stderr: "workyear: {message}\n" }
-}
 
 test "the example's calendar is valid" with scenarios {
   with_example(() => {
@@ -320,11 +254,9 @@ test "the detail lists even one minute of overtime" with scenarios {
 
 test "the detail is printed under an invalid calendar too" with scenarios {
   with_example(() => {
-    write_one_person(
-      "Doi,,",
-      planned: "10:01 10 10 10 10 0 0 5:59 6 6 6 6 0 0",
-      worked: "10 8 8 8 8 4 - 6 6 6 6 6 - -",
-    )
+    write_plant("2027-04-05", "10:01 10 10 10 10 0 0 5:59 6 6 6 6 0 0", [
+      ("Doi,,", "10 8 8 8 8 4 - 6 6 6 6 6 - -"),
+    ])
     outcome = run_command("{overtime_command} --detail")
     expect outcome.exit_code == 1
     expect outcome.stdout == """
@@ -338,11 +270,7 @@ test "the detail is printed under an invalid calendar too" with scenarios {
 
 test "the detail lists weeks of fewer than seven days" with scenarios {
   with_example(() => {
-    write_one_person(
-      "Endo,2027-04-06,",
-      planned: "8 8 8 8 8 0 0 8 8 0",
-      worked: "- 8 8 8 8 8 3 8 8 4",
-    )
+    write_plant("2027-04-05", "8 8 8 8 8 0 0 8 8 0", [("Endo,2027-04-06,", "- 8 8 8 8 8 3 8 8 4")])
     outcome = run_command("{overtime_command} --detail")
     expect outcome.exit_code == 0
     expect outcome.stdout == """
@@ -357,11 +285,9 @@ test "the detail lists weeks of fewer than seven days" with scenarios {
 
 test "the detail lists the period for someone with weekly but no daily overtime" with scenarios {
   with_example(() => {
-    write_one_person(
-      "Fujii,,",
-      planned: "10 10 10 10 10 0 0 6 6 6 6 6 0 0",
-      worked: "10 10 10 10 10 3 - 7 7 7 7 7 - -",
-    )
+    write_plant("2027-04-05", "10 10 10 10 10 0 0 6 6 6 6 6 0 0", [
+      ("Fujii,,", "10 10 10 10 10 3 - 7 7 7 7 7 - -"),
+    ])
     outcome = run_command("{overtime_command} --detail")
     expect outcome.exit_code == 0
     expect outcome.stdout == """
@@ -376,11 +302,9 @@ test "the detail lists the period for someone with weekly but no daily overtime"
 test "standard hours that are shorter than the ceilings are used" with scenarios {
   with_example(() => {
     change_standards(7 * 60 + 45, 38 * 60 + 45)
-    write_one_person(
-      "Goto,,",
-      planned: "9 9 9 9 9 0 0 6:30 6:30 6:30 6:30 6:30 0 0",
-      worked: "9 9 9 9 9 - - 8 6:30 6:30 6:30 6:30 - -",
-    )
+    write_plant("2027-04-05", "9 9 9 9 9 0 0 6:30 6:30 6:30 6:30 6:30 0 0", [
+      ("Goto,,", "9 9 9 9 9 - - 8 6:30 6:30 6:30 6:30 - -"),
+    ])
     outcome = run_command(overtime_command)
     expect outcome.exit_code == 0
     expect outcome.stdout == """
@@ -510,8 +434,6 @@ fn date_cell(day: Int?) -> Text {
   number = day else return ""
   "{date("2028-02-20").plus_days(number) else panic("a test's date is valid")}"
 }
-
-fn time_cell(minutes: Int) -> Text { "{minutes / 60}:{(minutes % 60).zero_pad(2)}" }
 
 fn Person.is_employed(self, day: Int) -> Bool { (@joined else day) <= day <= (@left else day) }
 
@@ -685,27 +607,6 @@ test "the example's pay months" with scenarios {
         """,
     }
   })
-}
-
-// Writes a period with no busy season, from the date `first`. `planned` has a word for each day,
-// and so has the text beside each row of the staff list, where - means that the day has no row.
-fn write_plant(first: Str, planned: Str, people: [(Str, Str)]) {
-  plan = planned.words().list()
-  dates = date(first).through(date("2028-12-31"))[..plan.size]
-  var calendar = "date,hours\n", staff = "employee,joined,left\n", hours = "employee,date,hours\n"
-  for day, time in plan { calendar.add("{dates[day]},{time}\n") }
-  for (staff_row, worked) in people {
-    staff.add("{staff_row}\n")
-    for day, work in worked.words().list() {
-      if work != "-" { hours.add("{staff_row.cut(',').0},{dates[day]},{work}\n") }
-    }
-  }
-
-  change_file("agreement.json", `[{ "first": "2027-04-05", "last": "2027-04-18" }]`, "[]")
-  change_period(first, "{dates[plan.size - 1]}")
-  write_file("calendar.csv", calendar)
-  write_file("staff.csv", staff)
-  write_file("hours.csv", hours)
 }
 
 // With `--closing 16`, the second week is split after its fifth day.
@@ -1290,12 +1191,6 @@ fn keep_hours_from(first: Str) {
   write_file("hours.csv", (lines[..1] + kept).map(line => "{line}\n").join(""))
 }
 
-fn late_start_refusal(month: Str) -> CommandResult {
-  refusal(
-    "hours.csv: must cover the period from its start, but has no row before pay month {month}"
-  )
-}
-
 test "a file with only the month's hours is refused" with scenarios {
   with_example(() => {
     keep_hours_from("2027-04-21")
@@ -1416,10 +1311,6 @@ test "the planned work and the earlier row may be in any earlier month" with sce
     write_file("hours.csv", "employee,date,hours\nBaba,2027-04-05,8\n")
     expect run_command(command).exit_code == 0
   })
-}
-
-fn two_runs_warning(month: Str) -> Text {
-  "workyear: pay month {month} has days outside the period, so run it with the other period's files too\n"
 }
 
 test "a month that starts before the period comes with a warning" with scenarios {
