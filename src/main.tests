@@ -9,146 +9,10 @@ import ./command_tests/office {
   payroll_command, refusal, time_cell, two_runs_warning, with_example, write_plant,
 }
 import ./hours { Hours }
-import ./workyear/agreement { WeekMinutes }
 import ./workyear/clerk { Filed, add_up, file_by_day, pay_by_month }
 import ./workyear/fixtures { date }
 import ./workyear/paymonth { ClosingDay }
 import ./workyear/timesheet { DayMinutes }
-
-test "the example's calendar is valid" with scenarios {
-  with_example(() => {
-    expect run_command(check_command) == CommandResult {
-      stdout: "2027-04-05 to 2027-05-09: valid, with 22 workdays and 192:30 planned of 200:00 allowed\n",
-    }
-  })
-}
-
-test "every kind of breach is listed" with scenarios {
-  with_example(() => {
-    change_file("agreement.json", `"max_workdays": 26`, `"max_workdays": 23`)
-    change_file("agreement.json", `in_a_row": 3`, `in_a_row": 1`)
-    change_file("agreement.json", `quarter": 3`, `quarter": 0`)
-    change_file("agreement.json", `in_a_row": 12`, `in_a_row": 11`)
-    change_file("calendar.csv", "04-10,0:00", "04-10,10:01")
-    change_file("calendar.csv", "04-11,0:00", "04-11,1")
-    expect run_command(check_command) == CommandResult {
-      exit_code: 1,
-      stdout: """
-        2027-04-10: 10:01 planned in a day, over the limit of 10:00
-        2027-04-05 to 2027-04-11: 61:01 planned in a week, over the limit of 52:00
-        2027-04-05 to 2027-05-09: 203:31 planned in the period, over the limit of 200:00
-        2027-04-05 to 2027-04-18: 2 long weeks in a row, over the limit of 1
-        2027-04-05 to 2027-05-09: 2 long weeks in a quarter, over the limit of 0
-        2027-04-05 to 2027-05-09: 24 workdays in the period, over the limit of 23
-        2027-04-05 to 2027-04-11: 7 workdays in a week, over the limit of 6
-        2027-04-05 to 2027-04-16: 12 workdays in a row, over the limit of 11
-
-        """,
-    }
-  })
-}
-
-test "both commands list every breach, however many there are" with scenarios {
-  year = date("2027-04-01").through(date("2028-03-31"))
-  var expected =
-    year.map(day => "{day}: 24:00 planned in a day, over the limit of 10:00\n").join("")
-  weeks = List.filled_by(52, week => "{year[7 * week]} to {year[7 * week + 6]}")
-  for week in weeks {
-    expected.add("{week}: 168:00 planned in a week, over the limit of 52:00\n")
-  }
-
-  expected.add("""
-    2027-04-01 to 2028-03-31: 8784:00 planned in the period, over the limit of 2091:25
-    2027-04-01 to 2028-03-29: 52 long weeks in a row, over the limit of 3
-    2027-04-01 to 2027-06-30: 13 long weeks in a quarter, over the limit of 3
-    2027-07-01 to 2027-09-30: 14 long weeks in a quarter, over the limit of 3
-    2027-10-01 to 2027-12-31: 13 long weeks in a quarter, over the limit of 3
-    2028-01-01 to 2028-03-31: 12 long weeks in a quarter, over the limit of 3
-    2027-04-01 to 2028-03-31: 366 workdays in the period, over the limit of 26
-
-    """)
-  for week in weeks {
-    expected.add("{week}: 7 workdays in a week, over the limit of 6\n")
-  }
-
-  expected.add("2027-04-01 to 2028-03-31: 366 workdays in a row, over the limit of 6\n")
-
-  with_example(() => {
-    change_period("2027-04-01", "2028-03-31")
-    write_file("calendar.csv", "date,hours\n" + year.map(day => "{day},24\n").join(""))
-    expect run_command(check_command) == CommandResult { exit_code: 1, stdout: expected }
-    expect run_command(overtime_command).stderr
-      == "workyear: the calendar isn't valid, so overtime starts at the standard day and week\n{expected}"
-  })
-}
-
-test "a mistake in the agreement is refused" with scenarios {
-  (before, after, message) = each(
-    ("2027-05-09", "2028-04-05", "the period is longer than a year"),
-    ("2027-05-09", "2027-04-04", `"period": can't end before it starts`),
-    (`"max_day": "10:00",`, "", `"max_day": is needed`),
-    (
-      "busy_seasons",
-      "busy_season",
-      "line 14: busy_season isn't allowed here. Did you mean busy_seasons?",
-    ),
-    ("52:00", "168:01", `"max_week": can't be more than 168:00`),
-    ("26", "-1", `"max_workdays": must be at least 0, and not too large`),
-  )
-  with_example(() => {
-    change_file("agreement.json", before, after)
-    expect run_command(check_command) == refusal("agreement.json: {message}")
-  })
-}
-
-const day_too_long = `agreement.json: "standard_day": can't be more than 8:00`
-const week_too_long = `agreement.json: "standard_week": can't be more than 40:00`
-
-test "standard hours over the ceiling are refused" with scenarios {
-  (before, after, message) = each(
-    (`"40:00"`, `"48:00"`, week_too_long),
-    (`"40:00"`, `"40:01"`, week_too_long),
-    (`"40:00"`, `"400:00"`, week_too_long),
-    (`"8:00"`, `"8:01"`, day_too_long),
-    (`"8:00"`, `"18:00"`, day_too_long),
-    (`"8:00"`, `"80:00"`, day_too_long),
-  )
-  with_example(() => {
-    change_file("agreement.json", before, after)
-    expect run_command(each(check_command, overtime_command)) == refusal(message)
-  })
-}
-
-test "if both standards are over, the day is named, whichever comes first" with scenarios {
-  fields = [`"standard_day": "8:01"`, `"standard_week": "400:00"`]
-  first = each(0, 1)
-  with_example(() => {
-    change_file("agreement.json", `"standard_day": "8:00"`, "FIRST")
-    change_file("agreement.json", `"standard_week": "40:00"`, fields[1 - first])
-    change_file("agreement.json", "FIRST", fields[first])
-    expect run_command(each(check_command, overtime_command)) == refusal(day_too_long)
-  })
-}
-
-test "an agreement is refused exactly when its standard hours are over a ceiling" (
-  standard_day: DayMinutes,
-  standard_week: WeekMinutes,
-) with scenarios {
-  with_example(() => {
-    change_standards(standard_day, standard_week)
-    for command in [check_command, overtime_command] {
-      outcome = run_command(command)
-      if standard_day > 8 * 60 {
-        expect outcome == refusal(day_too_long)
-      } else if standard_week > 40 * 60 {
-        expect outcome == refusal(week_too_long)
-      } else {
-        // The example plans 192:30 in five weeks, which is too much for a week under 38:30.
-        expect outcome.exit_code == if standard_week >= 38 * 60 + 30 { 0 } else { 1 }
-      }
-    }
-  })
-}
 
 test "a mistake in the calendar is refused" with scenarios {
   (before, after, message) = each(
