@@ -57,10 +57,13 @@ test "a damaged file is read or refused, and never crashes the command" (
   })
 }
 
-// Days are numbered from the start of a period of 17, which has a leap day and a short last week.
-type Day = Int where -2 <= it <= 18
+// The period has this many days from February 20, 2028, so it has a leap day and a short last week.
+const period_size = 17
 
-data Person { joined: Day?, left: Day?, worked: [DayMinutes; 17] }
+// Days are numbered from the period's start, and may be up to two days beyond either end.
+type Day = Int where -2 <= it <= period_size + 1
+
+data Person { joined: Day?, left: Day?, worked: [DayMinutes; period_size] }
   where not (joined is some(first) and left is some(last) and last < first)
 
 type People = List<Person> where it.size <= 4
@@ -77,19 +80,13 @@ fn Person.is_employed(self, day: Int) -> Bool { (@joined else day) <= day <= (@l
 // Returns the clerk's rows for `--detail`. `days` starts on the day `joined`.
 fn clerks_detail(employee: Str, joined: Int, days: [Filed]) -> Text {
   var rows = ""
-  for (pass, size) in [("daily", 1), ("weekly", 7), ("period", 17)] {
-    for start in 0..17 by size {
+  for (pass, size) in [("daily", 1), ("weekly", 7), ("period", period_size)] {
+    for start in 0..period_size by size {
       (first, last) = (max(start, joined), min(start + size, joined + days.size) - 1)
       if last < first { continue }
 
       // A pass's limit is the time that it left for the later ones.
-      filed = add_up(days[first - joined..last + 1 - joined])
-      (limit, extra) = match pass {
-        "daily" => (filed.regular + filed.period + filed.weekly, filed.daily)
-        "weekly" => (filed.regular + filed.period, filed.weekly)
-        else => (filed.regular, filed.period)
-      }
-
+      (limit, extra) = add_up(days[first - joined..last + 1 - joined]).split(pass)
       if extra == 0 { continue }
       times = [limit + extra, limit, extra].map(time_cell).join(",")
       rows.add("{employee},{date_cell(first)},{date_cell(last)},{pass},{times}\n")
@@ -142,7 +139,7 @@ fn write_people(people: [Person], planned: [DayMinutes], standard_day: Int, stan
     staff.add("E{id},{date_cell(person.joined)},{date_cell(person.left)}\n")
   }
 
-  change_period("2028-02-20", "2028-03-07")
+  change_period(date_cell(0), date_cell(period_size - 1))
   change_standards(standard_day, standard_week)
   write_file("calendar.csv", calendar)
   write_file("staff.csv", staff)
@@ -191,14 +188,14 @@ test "the tables agree with the clerk, for any staff and standard hours" (
 
 test "the tables agree with the clerk, for every joining and leaving date" with scenarios {
   var people = List<Person>()
-  worked: [DayMinutes; 17] = [
+  worked: [DayMinutes; period_size] = [
     610, 600, 600, 600, 600, 45, 0, 470, 420, 300, 420, 420, 400, 0, 500, 450, 450,
   ]
   people.push(Person { joined: none, left: none, worked })
-  for joined in -2..=18 {
+  for joined in -2..=period_size + 1 {
     people.push(Person { joined, left: none, worked })
     people.push(Person { joined: none, left: joined, worked })
-    for left in joined..=18 { people.push(Person { joined, left, worked }) }
+    for left in joined..=period_size + 1 { people.push(Person { joined, left, worked }) }
   }
 
   expect_clerks_table(people, 7 * 60 + 45, 38 * 60 + 50, is_valid: each(true, false))
@@ -212,7 +209,7 @@ test "the tables agree with the clerk, whichever passes find overtime" with scen
       for quiet_day in [0, 1, 480] {
         for last_day in [0, 480] {
           for joined in [0, 1, 7] {
-            var worked: [DayMinutes; 17] = [
+            var worked: [DayMinutes; period_size] = [
               600, 600, 600, 600, 600, 0, 0, 420, 420, 0, 420, 420, 0, 0, 450, 0, 0,
             ]
             worked[3] += long_day
@@ -771,7 +768,7 @@ fn expect_clerks_payroll(
         expect outcome == CommandResult {
           ..totals,
           stdout: header + expected.filter(row => row.contains(",{name},")).join(""),
-          stderr: two_runs_warning(name) + totals.stderr,  // No month fits in 17 days.
+          stderr: two_runs_warning(name) + totals.stderr,  // No month fits in the period.
         }
       }
     }
@@ -793,11 +790,11 @@ test "payroll agrees with the clerk, for any staff, standard hours and closing d
 // These closing dates fall on the period's first and last days, and in and at the end of each week.
 test "payroll agrees with the clerk, for every joining and leaving date" with scenarios {
   var people = List<Person>()
-  worked: [DayMinutes; 17] = [
+  worked: [DayMinutes; period_size] = [
     610, 600, 600, 600, 600, 45, 30, 470, 420, 480, 490, 480, 400, 60, 500, 550, 450,
   ]
-  for joined in -1..=17 {
-    for left in joined..=17 { people.push(Person { joined, left, worked }) }
+  for joined in -1..=period_size {
+    for left in joined..=period_size { people.push(Person { joined, left, worked }) }
   }
 
   closing = ClosingDay(each(20, 24, 25, 26, 31, 3, 4, 6, 7))
@@ -807,12 +804,14 @@ test "payroll agrees with the clerk, for every joining and leaving date" with sc
 
 // The first week's long days come late in it, so its joiners pass their limits by March 4.
 test "payroll agrees with the clerk when joiners are paid early" with scenarios {
-  planned: [DayMinutes; 17] = [
+  planned: [DayMinutes; period_size] = [
     0, 0, 600, 600, 600, 600, 600, 0, 420, 420, 0, 420, 420, 0, 450, 0, 0,
   ]
   var people = List<Person>()
   for joined in 0..=3 {
-    for left in 12..=17 { people.push(Person { joined, left, worked: [610; 17] }) }
+    for left in 12..=period_size {
+      people.push(Person { joined, left, worked: [610; period_size] })
+    }
   }
 
   closing = ClosingDay(each(3..8))
@@ -880,7 +879,8 @@ test "a mistake in the hours is named before their late start" with scenarios {
 
 // Nobody has a row before the month, though work was planned for someone.
 fn starts_late(people: [Person], planned: [DayMinutes], closing: Int, month: Str) -> Bool {
-  earlier = List.filled_by(17, day => day).filter(day => clerks_month(day, closing) < month)
+  earlier =
+    List.filled_by(period_size, day => day).filter(day => clerks_month(day, closing) < month)
   earlier.all(day => people.all(person => not person.is_employed(day) or person.worked[day] == 0))
     and earlier.any(day => planned[day] > 0 and people.any(person => person.is_employed(day)))
 }
@@ -893,7 +893,7 @@ fn expect_late_starts_refused(people: [Person], planned: [DayMinutes], closing: 
     whole = run_command(command)
     expect whole.exit_code != 2
 
-    for month in Set.of(List.filled_by(17, day => clerks_month(day, closing))) {
+    for month in Set.of(List.filled_by(period_size, day => clerks_month(day, closing))) {
       outcome = run_command("{command} --month {month}")
       if starts_late(people, planned, closing, month) {
         expect outcome == late_start_refusal(month)
@@ -908,13 +908,13 @@ fn expect_late_starts_refused(people: [Person], planned: [DayMinutes], closing: 
 
 test "a month is refused just when the hours start too late, for any staff and calendar" (
   people: People,
-  is_workday: [Bool; 17],
+  is_workday: [Bool; period_size],
   first_row: Day,
   closing: ClosingDay,
 ) with scenarios {
   var listed = copy people
   for edit person in listed {
-    for day in 0..min(first_row, 17) { person.worked[day] = 0 }
+    for day in 0..min(first_row, period_size) { person.worked[day] = 0 }
   }
 
   planned = is_workday.map(works => DayMinutes(if works { 480 } else { 0 }))
@@ -925,13 +925,13 @@ test "a month is refused just when the hours start too late, for any staff and c
 // day.
 test "a month is refused just when the hours start too late, for each day near its start"
     with scenarios {
-  var planned = List.filled(17, DayMinutes(0))
+  var planned = List.filled(period_size, DayMinutes(0))
   planned[each(0, 4, 5, 6)] = 1
   (joined, left) = each((-2, -1), (0, 0), (1, 4), (5, 5), (5, 16), (6, 16))
   only_row = each(0, 5, 6)
   people = [
-    Person { joined, left, worked: [0; 17] },
-    Person { joined: only_row, left: only_row, worked: [1; 17] },
+    Person { joined, left, worked: [0; period_size] },
+    Person { joined: only_row, left: only_row, worked: [1; period_size] },
   ]
   expect_late_starts_refused(people, planned, closing: 25)
 }

@@ -145,7 +145,7 @@ pub fn pay_by_month(
 }
 
 // Returns the time that a pass left for the later ones, and the time that it took.
-fn Filed.split(self, pass: Str) -> (Int, Int) {
+pub fn Filed.split(self, pass: Str) -> (Int, Int) {
   match pass {
     "daily" => (@regular + @period + @weekly, @daily)
     "weekly" => (@regular + @period, @weekly)
