@@ -3,13 +3,16 @@ import csv
 import server/scenarios {
   CommandResult, read_file, read_file_bytes, run_command, start_command, write_file,
 }
-import ./command_tests/office {
-  change_file, change_period, change_standards, check_command, example_agreement, example_calendar,
-  example_hours, example_staff, late_start_refusal, overtime_command, payroll_command, refusal,
-  time_cell, two_runs_warning, with_example, write_plant,
+import ./command_tests/generated_plant {
+  Day, People, Person, StandardDay, StandardWeek, clerks_closings, clerks_month, clerks_plan,
+  date_cell, period_size, starts_late, write_people,
 }
-import ./hours { Hours }
-import ./workyear/clerk { Filed, add_up, file_by_day, pay_by_month }
+import ./command_tests/office {
+  change_file, check_command, example_agreement, example_calendar, example_hours, example_staff,
+  late_start_refusal, minutes_in, overtime_command, payroll_command, refusal, time_cell,
+  two_runs_warning, with_example, write_plant,
+}
+import ./workyear/clerk { pay_by_month }
 import ./workyear/fixtures { date }
 import ./workyear/paymonth { ClosingDay }
 import ./workyear/timesheet { DayMinutes }
@@ -55,176 +58,6 @@ test "a damaged file is read or refused, and never crashes the command" (
     expect outcome.stdout.is_empty() == (outcome.exit_code == 2)
     expect outcome.stderr.is_empty() == (outcome.exit_code == 0)
   })
-}
-
-// The period has this many days from February 20, 2028, so it has a leap day and a short last week.
-const period_size = 17
-
-// Days are numbered from the period's start, and may be up to two days beyond either end.
-type Day = Int where -2 <= it <= period_size + 1
-
-data Person { joined: Day?, left: Day?, worked: [DayMinutes; period_size] }
-  where not (joined is some(first) and left is some(last) and last < first)
-
-type People = List<Person> where it.size <= 4
-type StandardDay = Int where 7 * 60 <= it <= 8 * 60
-type StandardWeek = Int where 36 * 60 <= it <= 40 * 60
-
-fn date_cell(day: Int?) -> Text {
-  number = day else return ""
-  "{date("2028-02-20").plus_days(number) else panic("a test's date is valid")}"
-}
-
-fn Person.is_employed(self, day: Int) -> Bool { (@joined else day) <= day <= (@left else day) }
-
-// Returns the clerk's rows for `--detail`. `days` starts on the day `joined`.
-fn clerks_detail(employee: Str, joined: Int, days: [Filed]) -> Text {
-  var rows = ""
-  for (pass, size) in [("daily", 1), ("weekly", 7), ("period", period_size)] {
-    for start in 0..period_size by size {
-      (first, last) = (max(start, joined), min(start + size, joined + days.size) - 1)
-      if last < first { continue }
-
-      // A pass's limit is the time that it left for the later ones.
-      (limit, extra) = add_up(days[first - joined..last + 1 - joined]).split(pass)
-      if extra == 0 { continue }
-      times = [limit + extra, limit, extra].map(time_cell).join(",")
-      rows.add("{employee},{date_cell(first)},{date_cell(last)},{pass},{times}\n")
-    }
-  }
-
-  rows
-}
-
-fn minutes_in(cell: Str) -> Int { (Hours.read(cell) else panic("the cell is a time")).minutes }
-
-// Goes by the two printed tables alone, as the office would.
-fn expect_detail_to_add_up(totals: Str, detail: Str) {
-  var listed = Map<(Text, Text), Int>()
-  for row in csv.rows(detail, ',')[1..] {
-    expect minutes_in(row[6]) > 0
-    listed.get_or_insert((row[0], row[3]), 0) += minutes_in(row[6])
-  }
-
-  for row in csv.rows(totals, ',')[1..] {
-    for (pass, column) in [("daily", 5), ("weekly", 6), ("period", 7)] {
-      expect (listed.swap_remove((row[0], pass)) else 0) == minutes_in(row[column])
-    }
-  }
-
-  expect listed.is_empty()
-}
-
-fn clerks_plan(is_valid: Bool) -> List<DayMinutes> {
-  var planned: List<DayMinutes> = [
-    600, 600, 600, 600, 600, 0, 0, 420, 420, 0, 420, 420, 0, 0, 450, 0, 0,
-  ]
-  if not is_valid { planned[1] = 601 }
-  planned
-}
-
-fn write_people(people: [Person], planned: [DayMinutes], standard_day: Int, standard_week: Int) {
-  var calendar = "date,hours\n", hours = "employee,date,hours\n"
-  for day in reverse 0..planned.size {
-    calendar.add("{date_cell(day)},{time_cell(planned[day])}\n")
-    for id, person in people {
-      if person.is_employed(day) and person.worked[day] > 0 {
-        hours.add("E{id},{date_cell(day)},{time_cell(person.worked[day])}\n")
-      }
-    }
-  }
-
-  var staff = "employee,joined,left\n"
-  for id, person in people {
-    staff.add("E{id},{date_cell(person.joined)},{date_cell(person.left)}\n")
-  }
-
-  change_period(date_cell(0), date_cell(period_size - 1))
-  change_standards(standard_day, standard_week)
-  write_file("calendar.csv", calendar)
-  write_file("staff.csv", staff)
-  write_file("hours.csv", hours)
-}
-
-// Runs the command on these people's files, with and without `--detail`, and compares all that it
-// prints with the clerk's tables.
-fn expect_clerks_table(people: [Person], standard_day: Int, standard_week: Int, is_valid: Bool) {
-  planned = clerks_plan(is_valid)
-  var expected = "employee,first,last,worked,regular,daily,weekly,period,overtime\n"
-  var expected_detail = "employee,first,last,pass,counted,limit,overtime\n"
-  for id, person in people {
-    employed = List.filled_by(planned.size, day => day).filter(day => person.is_employed(day))
-    (some(first), some(last)) = (employed.first(), employed.last()) else continue
-    worked = person.worked[first..last + 1]
-    days = file_by_day(planned, is_valid, first, worked, standard_day, standard_week)
-    expected_detail.add(clerks_detail("E{id}", first, days))
-
-    filed = add_up(days)
-    extra = filed.daily + filed.weekly + filed.period
-    times = [filed.regular + extra, filed.regular, filed.daily, filed.weekly, filed.period, extra]
-    expected.add("E{id},{date_cell(first)},{date_cell(last)},{times.map(time_cell).join(",")}\n")
-  }
-
-  with_example(() => {
-    write_people(people, planned, standard_day, standard_week)
-    outcome = run_command(overtime_command)
-    expect outcome.stdout == expected
-    expect outcome.exit_code == if is_valid { 0 } else { 1 }
-
-    detail = run_command("{overtime_command} --detail")
-    expect_detail_to_add_up(outcome.stdout, detail.stdout)
-    expect detail == CommandResult { ..outcome, stdout: expected_detail }
-  })
-}
-
-test "the tables agree with the clerk, for any staff and standard hours" (
-  people: People,
-  standard_day: StandardDay,
-  standard_week: StandardWeek,
-  is_valid: Bool,
-) with scenarios {
-  expect_clerks_table(people, standard_day, standard_week, is_valid)
-}
-
-test "the tables agree with the clerk, for every joining and leaving date" with scenarios {
-  var people = List<Person>()
-  worked: [DayMinutes; period_size] = [
-    610, 600, 600, 600, 600, 45, 0, 470, 420, 300, 420, 420, 400, 0, 500, 450, 450,
-  ]
-  people.push(Person { joined: none, left: none, worked })
-  for joined in -2..=period_size + 1 {
-    people.push(Person { joined, left: none, worked })
-    people.push(Person { joined: none, left: joined, worked })
-    for left in joined..=period_size + 1 { people.push(Person { joined, left, worked }) }
-  }
-
-  expect_clerks_table(people, 7 * 60 + 45, 38 * 60 + 50, is_valid: each(true, false))
-}
-
-// Random hours nearly always have overtime in every pass, so these have it in each set of passes.
-test "the tables agree with the clerk, whichever passes find overtime" with scenarios {
-  var people = List<Person>()
-  for long_day in [0, 1, 90] {
-    for day_off in [0, 1, 300] {
-      for quiet_day in [0, 1, 480] {
-        for last_day in [0, 480] {
-          for joined in [0, 1, 7] {
-            var worked: [DayMinutes; period_size] = [
-              600, 600, 600, 600, 600, 0, 0, 420, 420, 0, 420, 420, 0, 0, 450, 0, 0,
-            ]
-            worked[3] += long_day
-            worked[5] = day_off
-            worked[9] = quiet_day
-            worked[15] = last_day
-            worked[16] = last_day
-            people.push(Person { joined, left: none, worked })
-          }
-        }
-      }
-    }
-  }
-
-  expect_clerks_table(people, 8 * 60, 40 * 60, is_valid: each(true, false))
 }
 
 test "the example's pay months" with scenarios {
@@ -698,14 +531,6 @@ fn expect_months_to_add_up(totals: Str, months: Str, detail: Str) {
   }
 }
 
-// Returns the days on which February and March close.
-fn clerks_closings(closing: Int) -> [Int; 2] { [min(closing, 29) - 20, 9 + closing] }
-
-// Names the pay month that has this day.
-fn clerks_month(day: Int, closing: Int) -> Text {
-  "2028-0{2 + clerks_closings(closing).count(closed => closed < day)}"
-}
-
 // Runs `payroll` on these people's files, in both layouts and for each month, and compares all that
 // it prints with the clerk's tables.
 fn expect_clerks_payroll(
@@ -875,14 +700,6 @@ test "a mistake in the hours is named before their late start" with scenarios {
     change_file("hours.csv", "Chiba,2027-05-08", "Doi,2027-05-08")
     expect run_command(may_command) == refusal("hours.csv: Doi isn't on the staff list, on line 22")
   })
-}
-
-// Nobody has a row before the month, though work was planned for someone.
-fn starts_late(people: [Person], planned: [DayMinutes], closing: Int, month: Str) -> Bool {
-  earlier =
-    List.filled_by(period_size, day => day).filter(day => clerks_month(day, closing) < month)
-  earlier.all(day => people.all(person => not person.is_employed(day) or person.worked[day] == 0))
-    and earlier.any(day => planned[day] > 0 and people.any(person => person.is_employed(day)))
 }
 
 // Each month's run is either refused for its late start, or has its rows of the whole table.

@@ -1,6 +1,7 @@
 // The tests in this folder run the real main on a simulated machine, which starts with the files in
 // example/. These helpers change those files, and give the messages that several tests expect.
 import server/scenarios { CommandResult, read_file, write_file }
+import ../hours { Hours }
 import ../main
 import ../workyear/fixtures { date }
 
@@ -74,6 +75,8 @@ pub fn write_plant(first: Str, planned: Str, people: [(Str, Str)]) {
 }
 
 pub fn time_cell(minutes: Int) -> Text { "{minutes / 60}:{(minutes % 60).zero_pad(2)}" }
+
+pub fn minutes_in(cell: Str) -> Int { (Hours.read(cell) else panic("the cell is a time")).minutes }
 
 pub fn refusal(message: Str) -> CommandResult {
   CommandResult { exit_code: 2, stderr: "workyear: {message}\n" }
