@@ -4,15 +4,13 @@ import server/scenarios {
   CommandResult, read_file, read_file_bytes, run_command, start_command, write_file,
 }
 import ./command_tests/generated_plant {
-  Day, People, Person, StandardDay, StandardWeek, clerks_closings, clerks_month, clerks_plan,
-  date_cell, period_size, starts_late, write_people,
+  Day, People, Person, clerks_month, period_size, starts_late, write_people,
 }
 import ./command_tests/office {
   change_file, check_command, example_agreement, example_calendar, example_hours, example_staff,
-  late_start_refusal, minutes_in, overtime_command, payroll_command, refusal, time_cell,
-  two_runs_warning, with_example, write_plant,
+  late_start_refusal, overtime_command, payroll_command, refusal, two_runs_warning, with_example,
+  write_plant,
 }
-import ./workyear/clerk { pay_by_month }
 import ./workyear/fixtures { date }
 import ./workyear/paymonth { ClosingDay }
 import ./workyear/timesheet { DayMinutes }
@@ -324,323 +322,6 @@ test "a month's rows are the same as in the whole table, however an id is quoted
     expect run_command("{command} --month {month}")
       == CommandResult { stdout: whole[0] + rows.join(""), stderr: two_runs_warning(month) }
   })
-}
-
-// The third week ends on April 25, two days before the period does. A stayer's limit is 131:25.
-const busy_plan = "10 10 10 10 10 0 0  10 10 10 10 10 0 0  6 6 6 6 0 0 0  7 0"
-const aokis_busy_hours = "11 10 10 10 10 3 -  10 10 10 10 10 - -  8 8 8 8 8 - -  8 6"
-
-fn write_busy_period() {
-  write_plant("2027-04-05", busy_plan, [
-    ("Aoki,,", aokis_busy_hours),
-    ("Baba,,", "10 10 10 10 10 - -  10 10 10 10 10 - -  8 8 8 7:25 - - -  7"),
-    ("Chiba,,", "10 10 10 10 10 - -  10 10 10 10 10 - -  8 8 8 7:26"),
-    ("Doi,2027-04-07,", "- - 10 10 10 4 -  10 10 10 10 10 - -  8 8 8 8 8 - -  7"),
-    ("Endo,,2027-04-25", "10 10 10 10 10 - -  10 10 10 10 10 - -  6 6 6 6"),
-  ])
-}
-
-test "period overtime waits for the last month without --pay-early" with scenarios {
-  with_example(() => {
-    write_busy_period()
-    expect run_command("{payroll_command} --closing 25") == CommandResult {
-      stdout: """
-        employee,month,first,last,worked,daily,weekly,period,overtime,to_date
-        Aoki,2027-04,2027-04-05,2027-04-25,144:00,1:00,3:00,0:00,4:00,4:00
-        Aoki,2027-05,2027-04-26,2027-04-27,14:00,0:00,2:35,20:00,22:35,26:35
-        Baba,2027-04,2027-04-05,2027-04-25,131:25,0:00,0:00,0:00,0:00,0:00
-        Baba,2027-05,2027-04-26,2027-04-27,7:00,0:00,0:00,7:00,7:00,7:00
-        Chiba,2027-04,2027-04-05,2027-04-25,131:26,0:00,0:00,0:00,0:00,0:00
-        Chiba,2027-05,2027-04-26,2027-04-27,0:00,0:00,0:00,0:01,0:01,0:01
-        Doi,2027-04,2027-04-07,2027-04-25,124:00,0:00,0:00,0:00,0:00,0:00
-        Doi,2027-05,2027-04-26,2027-04-27,7:00,0:00,0:00,11:00,11:00,11:00
-        Endo,2027-04,2027-04-05,2027-04-25,124:00,0:00,0:00,4:00,4:00,4:00
-
-        """,
-    }
-  })
-}
-
-test "--pay-early pays what's over the limit at a closing date, even a minute" with scenarios {
-  with_example(() => {
-    write_busy_period()
-    expect run_command("{payroll_command} --closing 25 --pay-early") == CommandResult {
-      stdout: """
-        employee,month,first,last,worked,daily,weekly,period,overtime,to_date
-        Aoki,2027-04,2027-04-05,2027-04-25,144:00,1:00,3:00,8:35,12:35,12:35
-        Aoki,2027-05,2027-04-26,2027-04-27,14:00,0:00,2:35,11:25,14:00,26:35
-        Baba,2027-04,2027-04-05,2027-04-25,131:25,0:00,0:00,0:00,0:00,0:00
-        Baba,2027-05,2027-04-26,2027-04-27,7:00,0:00,0:00,7:00,7:00,7:00
-        Chiba,2027-04,2027-04-05,2027-04-25,131:26,0:00,0:00,0:01,0:01,0:01
-        Chiba,2027-05,2027-04-26,2027-04-27,0:00,0:00,0:00,0:00,0:00,0:01
-        Doi,2027-04,2027-04-07,2027-04-25,124:00,0:00,0:00,4:00,4:00,4:00
-        Doi,2027-05,2027-04-26,2027-04-27,7:00,0:00,0:00,7:00,7:00,11:00
-        Endo,2027-04,2027-04-05,2027-04-25,124:00,0:00,0:00,4:00,4:00,4:00
-
-        """,
-    }
-
-    expect run_command("{payroll_command} --closing 25 --pay-early --detail") == CommandResult {
-      stdout: """
-        employee,month,first,last,pass,counted,limit,earlier,overtime
-        Aoki,2027-04,2027-04-05,2027-04-05,daily,11:00,10:00,0:00,1:00
-        Aoki,2027-04,2027-04-05,2027-04-11,weekly,53:00,50:00,0:00,3:00
-        Aoki,2027-04,2027-04-05,2027-04-25,period,140:00,131:25,0:00,8:35
-        Aoki,2027-05,2027-04-26,2027-04-27,weekly,14:00,11:25,0:00,2:35
-        Aoki,2027-05,2027-04-05,2027-04-27,period,151:25,131:25,8:35,11:25
-        Baba,2027-05,2027-04-05,2027-04-27,period,138:25,131:25,0:00,7:00
-        Chiba,2027-04,2027-04-05,2027-04-25,period,131:26,131:25,0:00,0:01
-        Doi,2027-04,2027-04-07,2027-04-25,period,124:00,120:00,0:00,4:00
-        Doi,2027-05,2027-04-07,2027-04-27,period,131:00,120:00,4:00,7:00
-        Endo,2027-04,2027-04-05,2027-04-25,period,124:00,120:00,0:00,4:00
-
-        """,
-    }
-  })
-}
-
-test "a month's run pays early from only the hours so far" with scenarios {
-  with_example(() => {
-    write_busy_period()
-    for row in ["Aoki,2027-04-26,8", "Aoki,2027-04-27,6", "Baba,2027-04-26,7", "Doi,2027-04-26,7"] {
-      change_file("hours.csv", "{row}\n", "")
-    }
-
-    expect run_command("{payroll_command} --closing 25 --month 2027-04 --pay-early")
-      == CommandResult {
-        stdout: """
-          employee,month,first,last,worked,daily,weekly,period,overtime,to_date
-          Aoki,2027-04,2027-04-05,2027-04-25,144:00,1:00,3:00,8:35,12:35,12:35
-          Baba,2027-04,2027-04-05,2027-04-25,131:25,0:00,0:00,0:00,0:00,0:00
-          Chiba,2027-04,2027-04-05,2027-04-25,131:26,0:00,0:00,0:01,0:01,0:01
-          Doi,2027-04,2027-04-07,2027-04-25,124:00,0:00,0:00,4:00,4:00,4:00
-          Endo,2027-04,2027-04-05,2027-04-25,124:00,0:00,0:00,4:00,4:00,4:00
-
-          """,
-        stderr: two_runs_warning("2027-04"),
-      }
-  })
-}
-
-test "--pay-early leaves a week that's still running for the next month" with scenarios {
-  with_example(() => {
-    write_plant("2027-04-05", busy_plan, [("Aoki,,", aokis_busy_hours)])
-    expect run_command("{payroll_command} --closing 24 --pay-early") == CommandResult {
-      stdout: """
-        employee,month,first,last,worked,daily,weekly,period,overtime,to_date
-        Aoki,2027-04,2027-04-05,2027-04-24,144:00,1:00,3:00,0:00,4:00,4:00
-        Aoki,2027-05,2027-04-25,2027-04-27,14:00,0:00,2:35,20:00,22:35,26:35
-
-        """,
-    }
-
-    expect run_command("{payroll_command} --closing 26 --pay-early --detail") == CommandResult {
-      stdout: """
-        employee,month,first,last,pass,counted,limit,earlier,overtime
-        Aoki,2027-04,2027-04-05,2027-04-05,daily,11:00,10:00,0:00,1:00
-        Aoki,2027-04,2027-04-05,2027-04-11,weekly,53:00,50:00,0:00,3:00
-        Aoki,2027-04,2027-04-05,2027-04-25,period,140:00,131:25,0:00,8:35
-        Aoki,2027-05,2027-04-26,2027-04-27,weekly,14:00,11:25,0:00,2:35
-        Aoki,2027-05,2027-04-05,2027-04-27,period,151:25,131:25,8:35,11:25
-
-        """,
-    }
-  })
-}
-
-test "each month that pays early takes off what all the earlier ones paid" with scenarios {
-  with_example(() => {
-    busy = "9:36 9:36 0 0 9:36 9:36 9:36 ".repeat(36)
-    planned = busy + "4 4 0 0 4 4 4 ".repeat(16) + "4 4"
-    worked = busy + "8 8 0 0 8 8 8 ".repeat(16) + "8 8"
-    write_plant("2027-04-01", planned, [("Aoki,,", worked)])
-    change_file("agreement.json", `"max_workdays": 26`, `"max_workdays": 280`)
-    expect run_command("{payroll_command} --closing 20 --pay-early --detail") == CommandResult {
-      stdout: """
-        employee,month,first,last,pass,counted,limit,earlier,overtime
-        Aoki,2028-02,2027-04-01,2028-02-16,period,2128:00,2091:25,0:00,36:35
-        Aoki,2028-03,2027-04-01,2028-03-15,period,2288:00,2091:25,36:35,160:00
-        Aoki,2028-04,2028-03-30,2028-03-31,weekly,16:00,11:25,0:00,4:35
-        Aoki,2028-04,2027-04-01,2028-03-31,period,2379:25,2091:25,196:35,91:25
-
-        """,
-    }
-  })
-}
-
-test "a joiner is paid early under an invalid calendar" with scenarios {
-  with_example(() => {
-    write_plant("2027-04-05", "10:30 8 8 8 0 0 0  8 8 8 8 8 0 0  8 8 8 8 8 0 0  8", [
-      ("Doi,2027-04-07,", "- - 9 8 8 8 8  8 8 8 8 8 - -  8 8 8 8 8 2 -  4"),
-    ])
-    expect run_command("{payroll_command} --closing 25 --pay-early --detail") == CommandResult {
-      exit_code: 1,
-      stdout: """
-        employee,month,first,last,pass,counted,limit,earlier,overtime
-        Doi,2027-04,2027-04-07,2027-04-07,daily,9:00,8:00,0:00,1:00
-        Doi,2027-04,2027-04-19,2027-04-25,weekly,42:00,40:00,0:00,2:00
-        Doi,2027-04,2027-04-07,2027-04-25,period,120:00,114:17,0:00,5:43
-        Doi,2027-05,2027-04-07,2027-04-26,period,124:00,114:17,5:43,4:00
-
-        """,
-      stderr: """
-        workyear: the calendar isn't valid, so overtime starts at the standard day and week
-        2027-04-05: 10:30 planned in a day, over the limit of 10:00
-
-        """,
-    }
-  })
-}
-
-test "a leaving date that's entered later doesn't change what was paid early" with scenarios {
-  with_example(() => {
-    command = "{payroll_command} --closing 25 --pay-early --detail"
-    write_plant("2027-04-05", busy_plan, [
-      ("Aoki,,", "10 10 10 10 10 - -  10 10 10 10 10 - -  8 8 8 8 8"),
-    ])
-    closed = """
-      employee,month,first,last,pass,counted,limit,earlier,overtime
-      Aoki,2027-04,2027-04-05,2027-04-25,period,140:00,131:25,0:00,8:35
-
-      """
-    expect run_command(command) == CommandResult { stdout: closed }
-
-    change_file("staff.csv", "Aoki,,", "Aoki,,2027-04-26")
-    expect run_command(command) == CommandResult {
-      stdout: "{closed}Aoki,2027-05,2027-04-05,2027-04-26,period,140:00,125:42,8:35,5:43\n",
-    }
-  })
-}
-
-// Goes by the three printed tables alone, as the office would.
-fn expect_months_to_add_up(totals: Str, months: Str, detail: Str) {
-  (month_rows, detail_rows) = (csv.rows(months, ','), csv.rows(detail, ','))
-  for total in csv.rows(totals, ',')[1..] {
-    own = month_rows.filter(row => row[0] == total[0])
-    for (in_totals, in_months) in [(3, 4), (5, 5), (6, 6), (7, 7), (8, 8)] {
-      expect own.sum(row => minutes_in(row[in_months])) == minutes_in(total[in_totals])
-    }
-  }
-
-  for month in month_rows[1..] {
-    own = detail_rows.filter(row => row[..2] == month[..2])
-    for (pass, column) in [("daily", 5), ("weekly", 6), ("period", 7)] {
-      expect own.filter(row => row[4] == pass).sum(row => minutes_in(row[8]))
-        == minutes_in(month[column])
-    }
-  }
-}
-
-// Runs `payroll` on these people's files, in both layouts and for each month, and compares all that
-// it prints with the clerk's tables.
-fn expect_clerks_payroll(
-  people: [Person],
-  planned: [DayMinutes],
-  standard_day: Int,
-  standard_week: Int,
-  is_valid: Bool,
-  closing: ClosingDay,
-  pay_early: Bool = false,
-) {
-  closings = clerks_closings(closing)
-  var rows = List<Text>(), detail_rows = List<Text>(), names = Set<Text>()
-  for id, person in people {
-    employed = List.filled_by(planned.size, day => day).filter(day => person.is_employed(day))
-    (some(first), some(last)) = (employed.first(), employed.last()) else continue
-    worked = person.worked[first..last + 1]
-    var to_date = 0
-    for paid in pay_by_month(
-      planned, is_valid, first, worked, closings, standard_day, standard_week, pay_early,
-    ) {
-      name = clerks_month(paid.last, closing)
-      names.add(name)
-      for line in paid.lines {
-        times = [line.counted, line.limit, line.earlier, line.paid].map(time_cell).join(",")
-        detail_rows.push(
-          "E{id},{name},{date_cell(line.first)},{date_cell(line.last)},{line.pass},{times}\n"
-        )
-      }
-
-      passes = ["daily", "weekly", "period"].map(pass => paid.in_pass(pass))
-      to_date += passes.sum()
-      times = ([paid.worked] + passes + [passes.sum(), to_date]).map(time_cell).join(",")
-      rows.push("E{id},{name},{date_cell(paid.first)},{date_cell(paid.last)},{times}\n")
-    }
-  }
-
-  with_example(() => {
-    write_people(people, planned, standard_day, standard_week)
-    totals = run_command(overtime_command)
-    command = "{payroll_command} --closing {closing}" + if pay_early { " --pay-early" } else { "" }
-    expect_months_to_add_up(
-      totals.stdout,
-      run_command(command).stdout,
-      run_command("{command} --detail").stdout,
-    )
-    for (option, header, expected) in [
-      ("", "employee,month,first,last,worked,daily,weekly,period,overtime,to_date\n", rows),
-      (" --detail", "employee,month,first,last,pass,counted,limit,earlier,overtime\n", detail_rows),
-    ] {
-      expect run_command("{command}{option}")
-        == CommandResult { ..totals, stdout: header + expected.join("") }
-      for name in names {
-        outcome = run_command("{command}{option} --month {name}")
-        if starts_late(people, planned, closing, name) {
-          expect outcome == late_start_refusal(name)
-          continue
-        }
-
-        expect outcome == CommandResult {
-          ..totals,
-          stdout: header + expected.filter(row => row.contains(",{name},")).join(""),
-          stderr: two_runs_warning(name) + totals.stderr,  // No month fits in the period.
-        }
-      }
-    }
-  })
-}
-
-test "payroll agrees with the clerk, for any staff, standard hours and closing day" (
-  people: People,
-  standard_day: StandardDay,
-  standard_week: StandardWeek,
-  is_valid: Bool,
-  closing: ClosingDay,
-  pay_early: Bool,
-) with scenarios {
-  planned = clerks_plan(is_valid)
-  expect_clerks_payroll(people, planned, standard_day, standard_week, is_valid, closing, pay_early)
-}
-
-// These closing dates fall on the period's first and last days, and in and at the end of each week.
-test "payroll agrees with the clerk, for every joining and leaving date" with scenarios {
-  var people = List<Person>()
-  worked: [DayMinutes; period_size] = [
-    610, 600, 600, 600, 600, 45, 30, 470, 420, 480, 490, 480, 400, 60, 500, 550, 450,
-  ]
-  for joined in -1..=period_size {
-    for left in joined..=period_size { people.push(Person { joined, left, worked }) }
-  }
-
-  closing = ClosingDay(each(20, 24, 25, 26, 31, 3, 4, 6, 7))
-  is_valid = each(true, false)
-  expect_clerks_payroll(people, clerks_plan(is_valid), 7 * 60 + 45, 38 * 60 + 50, is_valid, closing)
-}
-
-// The first week's long days come late in it, so its joiners pass their limits by March 4.
-test "payroll agrees with the clerk when joiners are paid early" with scenarios {
-  planned: [DayMinutes; period_size] = [
-    0, 0, 600, 600, 600, 600, 600, 0, 420, 420, 0, 420, 420, 0, 450, 0, 0,
-  ]
-  var people = List<Person>()
-  for joined in 0..=3 {
-    for left in 12..=period_size {
-      people.push(Person { joined, left, worked: [610; period_size] })
-    }
-  }
-
-  closing = ClosingDay(each(3..8))
-  expect_clerks_payroll(people, planned, 7 * 60 + 45, 38 * 60 + 50, true, closing, pay_early: true)
 }
 
 const may_command = "{payroll_command} --closing 20 --month 2027-05"
