@@ -19,6 +19,7 @@ pub const example_tables: [(Str, Str); 3] = [
 pub const check_command = "check agreement.json calendar.csv"
 pub const overtime_command = "overtime agreement.json calendar.csv staff.csv hours.csv"
 pub const payroll_command = "payroll agreement.json calendar.csv staff.csv hours.csv"
+pub const may_command = "{payroll_command} --closing 20 --month 2027-05"
 
 pub fn with_example(scene: fn()) {
   scenarios.run(
