@@ -1,12 +1,24 @@
 // Tests what `check` prints.
 import server/scenarios { CommandResult, run_command, write_file }
 import ../workyear/fixtures { date }
-import ./office { change_file, change_period, check_command, overtime_command, with_example }
+import ./office {
+  change_file, change_period, check_command, overtime_command, with_example, write_plant,
+}
 
 test "the example's calendar is valid" with scenarios {
   with_example(() => {
     expect run_command(check_command) == CommandResult {
       stdout: "2027-04-05 to 2027-05-09: valid, with 22 workdays and 192:30 planned of 200:00 allowed\n",
+    }
+  })
+}
+
+test "a calendar that plans just the most for a day, a week and the period is valid"
+    with scenarios {
+  with_example(() => {
+    write_plant("2027-04-05", "10 10 10 10 10 2 0  7 7 7 7 0 0 0  5:42", [])
+    expect run_command(check_command) == CommandResult {
+      stdout: "2027-04-05 to 2027-04-19: valid, with 11 workdays and 85:42 planned of 85:42 allowed\n",
     }
   })
 }
@@ -30,6 +42,24 @@ test "every kind of breach is listed" with scenarios {
         2027-04-05 to 2027-05-09: 24 workdays in the period, over the limit of 23
         2027-04-05 to 2027-04-11: 7 workdays in a week, over the limit of 6
         2027-04-05 to 2027-04-16: 12 workdays in a row, over the limit of 11
+
+        """,
+    }
+  })
+}
+
+test "a run of workdays that ends a day after the busy season has the stricter limit"
+    with scenarios {
+  with_example(() => {
+    write_plant("2027-04-05", "0 6 6 6 6 6 6  6 6 6 6 6 10:01 0", [])
+    change_file("agreement.json", `"max_workdays": 26`, `"max_workdays": 11`)
+    change_file("agreement.json", "[]", `[{ "first": "2027-04-05", "last": "2027-04-16" }]`)
+    expect run_command(check_command) == CommandResult {
+      exit_code: 1,
+      stdout: """
+        2027-04-17: 10:01 planned in a day, over the limit of 10:00
+        2027-04-05 to 2027-04-18: 12 workdays in the period, over the limit of 11
+        2027-04-06 to 2027-04-17: 12 workdays in a row, over the limit of 6
 
         """,
     }

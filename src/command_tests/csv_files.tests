@@ -45,6 +45,10 @@ test "hours that are mistaken or fit no timesheet are refused" with scenarios {
       "2027-04-19 is outside Baba's days in the period (2027-04-05 to 2027-04-18)",
     ),
     (
+      "Baba,2027-04-19,0:00",
+      "2027-04-19 is outside Baba's days in the period (2027-04-05 to 2027-04-18)",
+    ),
+    (
       "Aoki,2027-05-10,8",
       "2027-05-10 is outside Aoki's days in the period (2027-04-05 to 2027-05-09)",
     ),

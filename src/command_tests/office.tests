@@ -75,6 +75,15 @@ pub fn write_plant(first: Str, planned: Str, people: [(Str, Str)]) {
   write_file("hours.csv", hours)
 }
 
+// Three weeks of 50 hours are followed by three of 30. Baba works to plan, and leaves on April 26,
+// which is the first of the short days.
+pub fn write_busy_season_leaver() {
+  planned = "10 10 10 10 10 0 0 ".repeat(3) + "6 6 6 6 6 0 0 ".repeat(3)
+  worked = "10 10 10 10 10 - - ".repeat(3) + "6"
+  write_plant("2027-04-05", planned, [("Baba,,2027-04-26", worked)])
+  change_file("agreement.json", `"max_workdays": 26`, `"max_workdays": 30`)
+}
+
 pub fn time_cell(minutes: Int) -> Text { "{minutes / 60}:{(minutes % 60).zero_pad(2)}" }
 
 pub fn minutes_in(cell: Str) -> Int { (Hours.read(cell) else panic("the cell is a time")).minutes }

@@ -34,6 +34,41 @@ test "everyone who was employed in the period has a row, in the staff list's ord
   })
 }
 
+test "an id gets a ' before each formula, even inside it, and is otherwise unchanged"
+    with scenarios {
+  with_example(() => {
+    write_file("staff.csv", "employee,joined,left\n-C,,\nDoi,,2027-04-04\n\"A,-B\",,\n007,,\n")
+    write_file("hours.csv", "employee,date,hours\n-C,2027-04-05,11\n")
+    expect run_command(overtime_command) == CommandResult {
+      stdout: """
+        employee,first,last,worked,regular,daily,weekly,period,overtime
+        "'-C","2027-04-05","2027-05-09","11:00","10:00","1:00","0:00","0:00","1:00"
+        "A,'-B","2027-04-05","2027-05-09","0:00","0:00","0:00","0:00","0:00","0:00"
+        007,2027-04-05,2027-05-09,0:00,0:00,0:00,0:00,0:00,0:00
+
+        """,
+    }
+  })
+}
+
+// Aoki works 60 hours from Monday to Saturday, but the period starts on a Thursday.
+test "weeks start on the period's first weekday" with scenarios {
+  with_example(() => {
+    write_plant("2027-04-01", "0 0 0 0 10 10 10  10 10 10 0 0 0 0  0 0 0 0 0 0 0", [
+      ("Aoki,,", "- - - - 10 10 10  10 10 10"),
+      ("Baba,,", "8 8 - - 10 10 10"),
+    ])
+    expect run_command(overtime_command) == CommandResult {
+      stdout: """
+        employee,first,last,worked,regular,daily,weekly,period,overtime
+        Aoki,2027-04-01,2027-04-21,60:00,60:00,0:00,0:00,0:00,0:00
+        Baba,2027-04-01,2027-04-21,46:00,40:00,0:00,6:00,0:00,6:00
+
+        """,
+    }
+  })
+}
+
 test "standard hours that are shorter than the ceilings are used" with scenarios {
   with_example(() => {
     change_standards(7 * 60 + 45, 38 * 60 + 45)

@@ -1,6 +1,9 @@
 // Tests `payroll --pay-early`, by examples.
 import server/scenarios { CommandResult, run_command }
-import ./office { change_file, payroll_command, two_runs_warning, with_example, write_plant }
+import ./office {
+  change_file, payroll_command, two_runs_warning, with_example, write_busy_season_leaver,
+  write_plant,
+}
 
 // The third week ends on April 25, two days before the period does. A stayer's limit is 131:25.
 const busy_plan = "10 10 10 10 10 0 0  10 10 10 10 10 0 0  6 6 6 6 0 0 0  7 0"
@@ -184,6 +187,21 @@ test "a leaving date that's entered later doesn't change what was paid early" wi
     change_file("staff.csv", "Aoki,,", "Aoki,,2027-04-26")
     expect run_command(command) == CommandResult {
       stdout: "{closed}Aoki,2027-05,2027-04-05,2027-04-26,period,140:00,125:42,8:35,5:43\n",
+    }
+  })
+}
+
+test "a leaver's own limit isn't used before their last month, though their date is known"
+    with scenarios {
+  with_example(() => {
+    write_busy_season_leaver()
+    expect run_command("{payroll_command} --closing 25 --pay-early") == CommandResult {
+      stdout: """
+        employee,month,first,last,worked,daily,weekly,period,overtime,to_date
+        Baba,2027-04,2027-04-05,2027-04-25,150:00,0:00,0:00,0:00,0:00,0:00
+        Baba,2027-05,2027-04-26,2027-04-26,6:00,0:00,0:00,30:18,30:18,30:18
+
+        """,
     }
   })
 }

@@ -4,7 +4,7 @@ import csv
 import server/scenarios { CommandResult, run_command, write_file }
 import ./office {
   change_file, example_hours, overtime_command, payroll_command, refusal, two_runs_warning,
-  with_example, write_plant,
+  with_example, write_busy_season_leaver, write_plant,
 }
 
 // With `--closing 16`, the second week is split after its fifth day.
@@ -191,6 +191,16 @@ test "a month in which nobody was employed has just the header" with scenarios {
   with_example(() => {
     write_plant("2027-04-05", split_week_plan, [("Baba,,2027-04-16", "9")])
     expect run_command("{payroll_command} --closing 16 --month 2027-05") == CommandResult {
+      stdout: "employee,month,first,last,worked,daily,weekly,period,overtime,to_date\n",
+      stderr: two_runs_warning("2027-05"),
+    }
+  })
+}
+
+test "someone who left on the closing date has no row in the next month" with scenarios {
+  with_example(() => {
+    write_busy_season_leaver()
+    expect run_command("{payroll_command} --closing 26 --month 2027-05") == CommandResult {
       stdout: "employee,month,first,last,worked,daily,weekly,period,overtime,to_date\n",
       stderr: two_runs_warning("2027-05"),
     }
