@@ -2,7 +2,7 @@
 import time { Date }
 import ./calendar { Calendar }
 import ./clerk { file_each_minute }
-import ./fixtures { date, days, days_off, hours, usual_calendar }
+import ./fixtures { date, date_of, days_off, hours, usual_calendar }
 import ./overtime { SettleError }
 import ./timesheet { DayMinutes, Timesheet }
 
@@ -30,8 +30,8 @@ type Work = List<DayMinutes> where 1 <= it.size <= 9
 
 test "all of a leaver's work is settled, or else it's refused" (left: Day, work: Work) {
   calendar = usual_calendar(hours([10, 10, 10, 10, 0, 0, 0]))
-  worked = List.filled_by(work.size, day => (days(day, day).first_date(), work[day]))
-  leaving_date = days(left, left).first_date()
+  worked = List.filled_by(work.size, day => (date_of(day), work[day]))
+  leaving_date = date_of(left)
   days_employed = min(left + 1, 7)
   if work.size > days_employed {
     expect leavers_overtime(calendar, leaving_date, worked) fails _

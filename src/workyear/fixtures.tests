@@ -3,7 +3,7 @@ import time { Date }
 import ./agreement { Agreement }
 import ./calendar { Calendar }
 import ./span { Span }
-import ./timesheet { DayMinutes }
+import ./timesheet { DayMinutes, Timesheet }
 
 pub fn date(text: Str) -> Date { Date.read(text) else panic("a test's date is valid") }
 
@@ -16,6 +16,9 @@ pub fn days(first: Int, last: Int) -> Span {
   start = date("2027-04-01").day_number()
   Span { first: start + first, last: start + last }
 }
+
+// Returns the date of a day of a test's period.
+pub fn date_of(day: Int) -> Date { days(day, day).first_date() }
 
 // Returns the law's usual limits, for a period of this many days.
 pub fn usual_agreement(size: Int) -> Agreement {
@@ -43,4 +46,11 @@ pub fn days_off(count: Int) -> List<DayMinutes> { List.filled(count, DayMinutes(
 
 pub fn usual_calendar(planned: [DayMinutes]) -> Calendar {
   Calendar { agreement: usual_agreement(planned.size), planned }
+}
+
+// Returns a timesheet for as many days as `worked` has, from day `joined`.
+pub fn filled_sheet(worked: [DayMinutes], joined: Int) -> Timesheet {
+  var sheet = Timesheet(days(joined, joined + worked.size - 1))
+  for index, minutes in worked { sheet.record(date_of(joined + index), minutes) }
+  sheet
 }

@@ -1,4 +1,6 @@
-import ./fixtures { date, days, days_off, hours, usual_agreement, usual_calendar }
+import ./fixtures {
+  date, date_of, days, days_off, filled_sheet, hours, usual_agreement, usual_calendar,
+}
 import ./timesheet { DayMinutes }
 
 // Two weeks that average 40 hours: one of 48, and then one of 32.
@@ -6,11 +8,7 @@ fn busy_then_quiet() -> List<DayMinutes> { hours([10, 10, 10, 9, 9, 0, 0, 7, 7, 
 
 // Settles for someone who was employed for as many days as `worked` has, from day `joined`.
 fn settled(planned: [DayMinutes], worked: [DayMinutes], joined: Int = 0) -> Statement {
-  var sheet = Timesheet(days(joined, joined + worked.size - 1))
-  for index, minutes in worked {
-    sheet.record(days(joined + index, joined + index).first_date(), minutes)
-  }
-
+  sheet = filled_sheet(worked, joined)
   settle(usual_calendar(planned), sheet, sheet.span.first_date(), sheet.span.last_date())
 }
 
@@ -125,7 +123,7 @@ test "a leaver whose timesheet is for the whole period is averaged over the days
   quiet: List<DayMinutes> = [450, 450, 450, 0, 450, 0, 0, 0, 0, 0, 450, 450, 450, 0]
   calendar = usual_calendar(busy + busy + hours([8, 8, 8, 8, 8, 0, 0]) + quiet)
   var sheet = Timesheet(calendar.agreement.period)
-  for day, minutes in busy + busy { sheet.record(days(day, day).first_date(), minutes) }
+  for day, minutes in busy + busy { sheet.record(date_of(day), minutes) }
 
   statement = settle(calendar, sheet, joined: date("2024-10-01"), left: date("2027-04-14"))
   expect statement.by_pass() == (0, 0, 20 * 60)

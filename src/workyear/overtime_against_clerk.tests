@@ -1,18 +1,14 @@
-// Compares `settle` with a clerk who files each minute.
+// Compares `overtime.settle` with the clerk in clerk.tests, who files each minute.
 import time { Date }
 import ./agreement { WeekMinutes }
 import ./calendar { Calendar }
 import ./clerk { Filed, file_each_minute }
-import ./fixtures { days, days_off, hours, usual_calendar }
+import ./fixtures { date_of, days, days_off, filled_sheet, hours, usual_calendar }
 import ./overtime { SettleError, Statement }
 import ./timesheet { DayMinutes, Timesheet }
 
 fn filed_by_library(calendar: Calendar, joined: Int, worked: [DayMinutes]) -> Filed {
-  var sheet = Timesheet(days(joined, joined + worked.size - 1))
-  for index, minutes in worked {
-    sheet.record(days(joined + index, joined + index).first_date(), minutes)
-  }
-
+  sheet = filled_sheet(worked, joined)
   filed_in(overtime.settle(calendar, sheet, sheet.span.first_date(), sheet.span.last_date()))
 }
 
@@ -112,8 +108,6 @@ test "the passes agree for any standard hours" (
 
 // Days are numbered from the start of a period of nine.
 type Day = Int where -2 <= it <= 10
-
-fn date_of(day: Int) -> Date { days(day, day).first_date() }
 
 // `records` has an item for each day of the timesheet, which starts on the day `first`.
 fn expect_settled_or_refused(joined: Int?, left: Int?, first: Int, records: [DayMinutes?]) {
