@@ -197,14 +197,14 @@ fn leavers_overtime(calendar: Calendar, left: Date, worked: [(Date, DayMinutes)]
 These hold for every call that returns. The first three groups are about the library's answers, and
 the last says how far the proofs follow them through the command.
 
-**Of the calendar.** The definitions are in validity.stet, listing.stet and months.stet, in
-src/workyear.
+**Of the calendar.** The definitions are in validity.stet, listing.stet and month_boundaries.stet,
+in src/workyear/spec.
 - A calendar has no breaches exactly when it keeps every limit of the agreement.
 - Every breach is listed once, by rule and then by date, with the right dates and figures, and
   nothing else is listed. A run that's too long is one breach, for the whole run.
 - Quarters and the limit of a year are as NOTES.md gives them, whichever day the period starts on.
 
-**Of overtime.** The definitions are in src/workyear/guarantees.stet.
+**Of overtime.** The definitions are in src/workyear/spec/overtime_rules.stet.
 - Each pass uses the limit that's described at the top of this page, on only the time that the pass
   before it left, and each of the three totals is from its own pass.
 - No minute is counted twice or lost: regular time and the three kinds of overtime add up to the
@@ -221,8 +221,8 @@ src/workyear.
 - For the same timesheet and dates, an invalid calendar never gives less overtime in total than any
   other calendar with the same period and standard hours.
 
-**Of pay months.** The definitions are in monthly.stet, paymonth.stet and months.stet, in
-src/workyear. These rules are about the months that a run works out, and not what was really paid.
+**Of pay months.** The definitions are in payroll_rules.stet and month_boundaries.stet, in
+src/workyear/spec. These rules are about the months that a run works out, and not what was really paid.
 They carry over to a series of monthly runs only if all have the same agreement, calendar, closing
 day and choice of paying early, and nothing up to a past closing date is corrected. If a correction
 adds overtime to a month that's already paid, no later month pays it.

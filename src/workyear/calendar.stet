@@ -3,12 +3,12 @@ pub module
 
 import time { Date }
 import ./agreement { Agreement }
-import ./listing
-import ./months { quarter_of }
 import ./runs { Run, are_all_true, find_runs }
 import ./span { Span }
+import ./spec/listing
+import ./spec/month_boundaries { quarter_of }
+import ./spec/validity
 import ./timesheet { DayMinutes, Timesheet }
-import ./validity
 
 // `planned` has the minutes for each day of the agreement's period, with 0 for a day off.
 pub data Calendar { agreement: Agreement, planned: List<DayMinutes> }

@@ -4,8 +4,8 @@ pub module
 
 import time { Date }
 import ./calendar { Calendar }
-import ./guarantees
 import ./span { Span }
+import ./spec/overtime_rules
 import ./timesheet { Timesheet }
 
 // What one pass found for a day, a week or the period. `minutes` is the time worked in the span
@@ -53,9 +53,9 @@ pub type SettleError =
 // and weeks count for nothing, and the standard hours apply throughout.
 pub fn settle(calendar: Calendar, sheet: Timesheet, joined: Date?, left: Date?) -> Statement {
   spec days_employed = calendar.agreement.days_employed(joined, left)
-  claim succeeds == (days_employed is some(span) and guarantees.is_all_within(sheet, span))
+  claim succeeds == (days_employed is some(span) and overtime_rules.is_all_within(sheet, span))
   claim if succeeds { result.period.span == days_employed }
-  claim if succeeds { guarantees.is_statement(calendar, sheet, result) }
+  claim if succeeds { overtime_rules.is_statement(calendar, sheet, result) }
 
   if joined is some(first) and left is some(last) and last < first {
     fail SettleError.left_before_joining
@@ -77,7 +77,7 @@ pub fn settle(calendar: Calendar, sheet: Timesheet, joined: Date?, left: Date?) 
 }
 
 fn tally_days(calendar: Calendar, is_valid: Bool, employed: Span, sheet: Timesheet) -> List<Tally> {
-  claim guarantees.is_daily_pass(calendar, is_valid, employed, sheet, result)
+  claim overtime_rules.is_daily_pass(calendar, is_valid, employed, sheet, result)
 
   planned = calendar.plan_for(employed)
   List.filled_by(employed.size(), index => Tally {
@@ -90,7 +90,7 @@ fn tally_days(calendar: Calendar, is_valid: Bool, employed: Span, sheet: Timeshe
 // Weeks are the calendar's, so someone's first and last may have fewer than seven of their days.
 fn tally_weeks(calendar: Calendar, is_valid: Bool, employed: Span, days: [Tally]) -> List<Tally> {
   require calendar.agreement.period.covers(employed), days.size == employed.size()
-  claim guarantees.is_weekly_pass(calendar, is_valid, employed, days, result)
+  claim overtime_rules.is_weekly_pass(calendar, is_valid, employed, days, result)
   claim result.sum(week => week.minutes) == days.sum(day => day.regular())
 
   agreement = calendar.agreement
@@ -100,9 +100,9 @@ fn tally_weeks(calendar: Calendar, is_valid: Bool, employed: Span, days: [Tally]
     invariant done == 0
       or done == days.size
       or (employed.first + done - agreement.period.first) % 7 == 0
-    invariant guarantees.are_consecutive(weeks, employed.first, employed.first + done)
+    invariant overtime_rules.are_consecutive(weeks, employed.first, employed.first + done)
     invariant every tally in weeks {
-      guarantees.is_week_tally(calendar, is_valid, employed, days, tally)
+      overtime_rules.is_week_tally(calendar, is_valid, employed, days, tally)
     }
 
     invariant weeks.sum(tally => tally.minutes) == days[..done].sum(day => day.regular())

@@ -2,8 +2,8 @@
 pub module
 
 import time { Date, DayNumber, Month, YearMonth, days_in_month }
-import ./months { is_closing_date, pay_month_of }
 import ./span { Span }
+import ./spec/month_boundaries { is_closing_date, pay_month_of }
 
 // The day of the month on which a pay month ends. A month that has no such day closes on its last.
 pub type ClosingDay = Int where 1 <= it <= 31, "has to be from 1 to 31"

@@ -3,13 +3,13 @@ pub module
 
 import time { Date, DayNumber }
 import ./calendar { Calendar }
-import ./guarantees
-import ./monthly
 import ./overtime { Statement, Tally, limit_for }
 import ./paymonth { ClosingDay, PayMonth }
 import ./span { Span }
+import ./spec/overtime_rules
+import ./spec/payroll_rules
+import ./spec/validity { keeps_agreement }
 import ./timesheet { Timesheet }
-import ./validity { keeps_agreement }
 
 // What a month pays for a day, a week or the period. That's the tally's overtime, less what
 // earlier months paid for it, as they may for a split week or a period that's paid early.
@@ -57,12 +57,12 @@ pub fn settle(
 ) -> List<Payslip> {
   claim succeeds
     == (calendar.agreement.days_employed(joined, left) is some(span)
-      and guarantees.is_all_within(sheet, span))
+      and overtime_rules.is_all_within(sheet, span))
   claim if succeeds {
     any overtime.settle(_, _, _, _) returned statement {
       statement.period.span == calendar.agreement.days_employed(joined, left)
-        and guarantees.is_statement(calendar, sheet, statement)
-        and monthly.is_payroll(calendar, statement, closing, pay_early, result)
+        and overtime_rules.is_statement(calendar, sheet, statement)
+        and payroll_rules.is_payroll(calendar, statement, closing, pay_early, result)
     }
   }
 
@@ -76,11 +76,11 @@ pub fn settle(
     invariant payslips.size == done
     invariant every index, slip in payslips { slip.span == months[index] }
     invariant every slip in payslips {
-      monthly.is_payslip(calendar, statement, closing, pay_early, slip)
+      payroll_rules.is_payslip(calendar, statement, closing, pay_early, slip)
     }
 
     invariant done == 0 or payslips[0].earlier == 0
-    invariant every index in 1..done { monthly.follows(payslips[index], payslips[index - 1]) }
+    invariant every index in 1..done { payroll_rules.follows(payslips[index], payslips[index - 1]) }
 
     payslips.push(Payslip {
       month: PayMonth.of(span.first_date(), closing),
@@ -111,12 +111,12 @@ fn share_weeks(
   proved require is_valid == keeps_agreement(calendar.agreement, calendar.planned)
   proved require calendar.agreement.period.covers(statement.period.span)
     and statement.period.span.covers(month)
-  proved require guarantees.is_weekly_pass(
+  proved require overtime_rules.is_weekly_pass(
     calendar, is_valid, statement.period.span, statement.days, statement.weeks,
   )
-  claim monthly.are_week_shares(calendar, statement, month, result)
+  claim payroll_rules.are_week_shares(calendar, statement, month, result)
 
-  proof guarantees.weeks_are_the_calendars(
+  proof overtime_rules.weeks_are_the_calendars(
     calendar, is_valid, statement.period.span, statement.days, statement.weeks,
   )
 
@@ -147,8 +147,8 @@ fn week_up_to(
   } else {
     result.span.first == week.span.first
       and result.span.last == closing_date
-      and result.minutes == monthly.counted_by(statement, week, closing_date)
-      and result.limit == monthly.limit_for_staying(calendar, week.span.first)
+      and result.minutes == payroll_rules.counted_by(statement, week, closing_date)
+      and result.limit == payroll_rules.limit_for_staying(calendar, week.span.first)
   }
 
   if week.span.last <= closing_date { return week }
@@ -164,8 +164,9 @@ fn week_up_to(
 }
 
 fn share_period(calendar: Calendar, statement: Statement, month: Span, pay_early: Bool) -> Share? {
-  proved require monthly.has_its_weeks(calendar, statement) and statement.period.span.covers(month)
-  claim monthly.is_period_share(calendar, statement, pay_early, month, result)
+  proved require payroll_rules.has_its_weeks(calendar, statement)
+    and statement.period.span.covers(month)
+  claim payroll_rules.is_period_share(calendar, statement, pay_early, month, result)
 
   if not pay_early {
     is_last = month.last == statement.period.span.last
@@ -183,29 +184,29 @@ fn share_period(calendar: Calendar, statement: Statement, month: Span, pay_early
 // period's end, even if they're known to leave sooner, so that a later leaving date can't change a
 // closed month.
 fn period_up_to(calendar: Calendar, statement: Statement, closing_date: Int) -> Tally? {
-  proved require monthly.has_its_weeks(calendar, statement)
+  proved require payroll_rules.has_its_weeks(calendar, statement)
     and closing_date >= statement.period.span.first - 1
   claim if statement.period.span.last <= closing_date {
     result == statement.period
   } else if result is some(tally) {
-    monthly.is_early_tally(calendar, statement, closing_date, tally)
+    payroll_rules.is_early_tally(calendar, statement, closing_date, tally)
   } else {
-    monthly.last_week_end(calendar, closing_date) < statement.period.span.first
-      and monthly.in_ended_weeks(statement.weeks, closing_date) == 0
+    payroll_rules.last_week_end(calendar, closing_date) < statement.period.span.first
+      and payroll_rules.in_ended_weeks(statement.weeks, closing_date) == 0
   }
 
   (period, employed) = (calendar.agreement.period, statement.period.span)
   if employed.last <= closing_date { return statement.period }
 
   ended = statement.weeks[..(closing_date + 1 - period.week_of(employed.first).first) / 7]
-  proof guarantees.weeks_are_the_calendars(
+  proof overtime_rules.weeks_are_the_calendars(
     calendar,
     keeps_agreement(calendar.agreement, calendar.planned),
     employed,
     statement.days,
     statement.weeks,
   )
-  proof monthly.ended_weeks_come_first(statement.weeks, closing_date, ended.size)
+  proof payroll_rules.ended_weeks_come_first(statement.weeks, closing_date, ended.size)
 
   latest = try ended.last()
   Tally {

@@ -2,7 +2,7 @@
 pub module
 
 import time { Date, DayNumber }
-import ./months { quarter_of, whole_months }
+import ./spec/month_boundaries { quarter_of, whole_months }
 
 // The days from `first` to `last`, including both. They're day numbers, so that rules can count and
 // index by them.

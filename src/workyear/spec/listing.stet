@@ -1,11 +1,11 @@
 // What a calendar's list of breaches has to hold. These definitions are only for claims, and are
 // kept apart from the checks in calendar.stet so that one slip can't change both. `start` and `end`
 // number the days from 0, at the start of the period, and `end` is the day after the last.
-import ./agreement { Agreement }
-import ./calendar { Breach, Calendar, Measure, Rule }
-import ./months { quarter_of }
-import ./span { Span }
-import ./timesheet { DayMinutes }
+import ../agreement { Agreement }
+import ../calendar { Breach, Calendar, Measure, Rule }
+import ../span { Span }
+import ../timesheet { DayMinutes }
+import ./month_boundaries { quarter_of }
 import ./validity { are_long, are_workdays, days_of_week, is_long, season_limit, week_count }
 
 // The measure is for a span that its rule applies to, and has the right figures.

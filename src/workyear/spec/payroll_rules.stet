@@ -2,14 +2,14 @@
 // `is_payroll` of its result and the statement that `overtime.settle` gives, so each rule below
 // holds for all that it returns. Nothing here runs. The definitions are kept apart from
 // payroll.stet so that one slip can't change both.
-import ./calendar { Calendar }
-import ./guarantees { is_statement, part, weeks_are_the_calendars, worked_on }
-import ./months { is_closing_date, pay_month_of }
-import ./overtime { Statement, Tally }
-import ./paymonth { is_one_month }
-import ./payroll { Payslip, Share }
-import ./span { Span }
-import ./timesheet { Timesheet }
+import ../calendar { Calendar }
+import ../overtime { Statement, Tally }
+import ../paymonth { is_one_month }
+import ../payroll { Payslip, Share }
+import ../span { Span }
+import ../timesheet { Timesheet }
+import ./month_boundaries { is_closing_date, pay_month_of }
+import ./overtime_rules { is_statement, part, weeks_are_the_calendars, worked_on }
 import ./validity { keeps_agreement }
 
 // Two runs that were given the same hours and employment up to a closing date have the same
@@ -322,7 +322,7 @@ pub spec fn has_its_weeks(calendar: Calendar, statement: Statement) -> Bool {
   is_valid = keeps_agreement(calendar.agreement, calendar.planned)
   employed = statement.period.span
   calendar.agreement.period.covers(employed)
-    and guarantees.is_weekly_pass(calendar, is_valid, employed, statement.days, statement.weeks)
+    and overtime_rules.is_weekly_pass(calendar, is_valid, employed, statement.days, statement.weeks)
 }
 
 // Where the week that has this day is among the statement's.
@@ -548,7 +548,7 @@ proof fn what_is_over_stays_over(
   require calendar.agreement.period.covers(employed),
     statement.days.size == employed.size(),
     day <= later
-  require guarantees.is_week_tally(
+  require overtime_rules.is_week_tally(
     calendar,
     keeps_agreement(calendar.agreement, calendar.planned),
     employed,

@@ -2,11 +2,11 @@
 // `is_statement` of its result, and that the period's tally spans the days employed, so each rule
 // below holds for all that it returns. Nothing here runs. The definitions are kept apart from
 // overtime.stet so that one slip can't change both.
-import ./agreement { Agreement }
-import ./calendar { Calendar }
-import ./overtime { Statement, Tally }
-import ./span { Span }
-import ./timesheet { DayMinutes, Timesheet }
+import ../agreement { Agreement }
+import ../calendar { Calendar }
+import ../overtime { Statement, Tally }
+import ../span { Span }
+import ../timesheet { DayMinutes, Timesheet }
 import ./validity { days_of_week, keeps_agreement, week_count }
 
 pub proof fn every_minute_is_counted_once(

@@ -1,10 +1,10 @@
 // What it means for a calendar to keep its agreement. These definitions are only for claims, and
 // are kept apart from the checks in calendar.stet so that one slip can't change both. Days and
 // weeks are numbered from 0, at the start of the period.
-import ./agreement { Agreement }
-import ./calendar { Rule }
-import ./months { quarter_of }
-import ./timesheet { DayMinutes }
+import ../agreement { Agreement }
+import ../calendar { Rule }
+import ../timesheet { DayMinutes }
+import ./month_boundaries { quarter_of }
 
 pub spec fn keeps_agreement(agreement: Agreement, planned: [DayMinutes]) -> Bool {
   keeps_max_day(agreement, planned)
