@@ -12,17 +12,18 @@ import ./month_boundaries { is_closing_date, pay_month_of }
 import ./overtime_rules { is_statement, part, weeks_are_the_calendars, worked_on }
 import ./validity { keeps_agreement }
 
-// Two runs that were given the same hours and employment up to a closing date have the same
+// Two settlements that were given the same hours and employment up to a closing date have the same
 // payslips up to it, whatever either was given for the days after.
 pub proof fn a_closed_month_never_changes(
   calendar: Calendar,
   closing: Int,
   pay_early: Bool,
   closing_date: Int,
-  one: Run,
-  other: Run,
+  one: Settlement,
+  other: Settlement,
 ) {
-  require is_run(calendar, closing, pay_early, one), is_run(calendar, closing, pay_early, other)
+  require is_settlement(calendar, closing, pay_early, one),
+    is_settlement(calendar, closing, pay_early, other)
   require is_closing_date(closing, closing_date), agree_up_to(closing_date, one, other)
   claim every index, slip in one.payslips {
     if slip.span.first <= closing_date { other.payslips.get(index) == slip }
@@ -129,16 +130,21 @@ pub proof fn each_figure_is_from_its_own_shares(
 }
 
 // One call of `payroll.settle`, with the statement that it sorted into months.
-pub spec data Run { sheet: Timesheet, statement: Statement, payslips: List<Payslip> }
+pub spec data Settlement { sheet: Timesheet, statement: Statement, payslips: List<Payslip> }
 
-pub spec fn is_run(calendar: Calendar, closing: Int, pay_early: Bool, run: Run) -> Bool {
-  is_statement(calendar, run.sheet, run.statement)
-    and is_payroll(calendar, run.statement, closing, pay_early, run.payslips)
+pub spec fn is_settlement(
+  calendar: Calendar,
+  closing: Int,
+  pay_early: Bool,
+  settled: Settlement,
+) -> Bool {
+  is_statement(calendar, settled.sheet, settled.statement)
+    and is_payroll(calendar, settled.statement, closing, pay_early, settled.payslips)
 }
 
-// The runs have the same hours up to this day. They have the same first day of employment, unless
+// The two have the same hours up to this day. They have the same first day of employment, unless
 // both are later than this one, and likewise the same last.
-pub spec fn agree_up_to(day: Int, one: Run, other: Run) -> Bool {
+pub spec fn agree_up_to(day: Int, one: Settlement, other: Settlement) -> Bool {
   (employed, other_employed) = (one.statement.period.span, other.statement.period.span)
   min(employed.first, day + 1) == min(other_employed.first, day + 1)
     and min(employed.last, day + 1) == min(other_employed.last, day + 1)
@@ -586,11 +592,12 @@ proof fn payslip_is_the_same(
   closing: Int,
   pay_early: Bool,
   closing_date: Int,
-  one: Run,
-  other: Run,
+  one: Settlement,
+  other: Settlement,
   index: Int,
 ) {
-  require is_run(calendar, closing, pay_early, one), is_run(calendar, closing, pay_early, other)
+  require is_settlement(calendar, closing, pay_early, one),
+    is_settlement(calendar, closing, pay_early, other)
   require is_closing_date(closing, closing_date), agree_up_to(closing_date, one, other)
   require 0 <= index < one.payslips.size
 
@@ -628,14 +635,14 @@ proof fn payslip_is_the_same(
   }
 }
 
-spec fn have_same_start(calendar: Calendar, day: Int, one: Run, other: Run) -> Bool {
+spec fn have_same_start(calendar: Calendar, day: Int, one: Settlement, other: Settlement) -> Bool {
   is_statement(calendar, one.sheet, one.statement)
     and is_statement(calendar, other.sheet, other.statement)
     and agree_up_to(day, one, other)
     and one.statement.period.span.first <= day
 }
 
-proof fn days_are_the_same(calendar: Calendar, day: Int, one: Run, other: Run) {
+proof fn days_are_the_same(calendar: Calendar, day: Int, one: Settlement, other: Settlement) {
   require have_same_start(calendar, day, one, other)
 
   spec count = min(day + 1 - one.statement.period.span.first, one.statement.days.size)
@@ -646,8 +653,8 @@ proof fn days_are_the_same(calendar: Calendar, day: Int, one: Run, other: Run) {
 proof fn time_is_the_same(
   calendar: Calendar,
   day: Int,
-  one: Run,
-  other: Run,
+  one: Settlement,
+  other: Settlement,
   start: Int,
   end: Int,
 ) {
@@ -660,8 +667,15 @@ proof fn time_is_the_same(
     == between(other.statement.days, start, end).sum(tally => tally.regular())
 }
 
-// A week starts on the same day in both runs, and has the same tally if it has ended by `day`.
-proof fn week_is_the_same(calendar: Calendar, day: Int, one: Run, other: Run, index: Int) {
+// A week starts on the same day in both settlements, and has the same tally if it has ended by
+// `day`.
+proof fn week_is_the_same(
+  calendar: Calendar,
+  day: Int,
+  one: Settlement,
+  other: Settlement,
+  index: Int,
+) {
   require have_same_start(calendar, day, one, other)
   require 0 <= index < min(one.statement.weeks.size, other.statement.weeks.size)
 
@@ -692,8 +706,8 @@ proof fn week_is_the_same(calendar: Calendar, day: Int, one: Run, other: Run, in
 proof fn share_is_the_same(
   calendar: Calendar,
   day: Int,
-  one: Run,
-  other: Run,
+  one: Settlement,
+  other: Settlement,
   month: Span,
   shares: [Share],
   twins: [Share],
@@ -723,8 +737,8 @@ proof fn period_share_is_the_same(
   calendar: Calendar,
   pay_early: Bool,
   day: Int,
-  one: Run,
-  other: Run,
+  one: Settlement,
+  other: Settlement,
   month: Span,
   share: Share?,
   twin: Share?,
@@ -746,8 +760,8 @@ proof fn period_share_is_the_same(
 proof fn ended_weeks_are_the_same(
   calendar: Calendar,
   day: Int,
-  one: Run,
-  other: Run,
+  one: Settlement,
+  other: Settlement,
   earlier: Int,
 ) {
   spec employed = one.statement.period.span
@@ -771,7 +785,7 @@ proof fn ended_weeks_are_the_same(
   }
 }
 
-proof fn period_is_the_same(calendar: Calendar, day: Int, one: Run, other: Run) {
+proof fn period_is_the_same(calendar: Calendar, day: Int, one: Settlement, other: Settlement) {
   require have_same_start(calendar, day, one, other), one.statement.period.span.last <= day
   claim one.statement.period == other.statement.period
 
