@@ -1,7 +1,8 @@
-// What each overtime pass has to find, and the rules that follow from that. `settle` claims
-// `is_statement` of its result, and that the period's tally spans the days employed, so each rule
-// below holds for all that it returns. Nothing here runs. The definitions are kept apart from
-// overtime.stet so that one slip can't change both.
+// The rules that overtime keeps. `overtime.settle` claims `is_statement` of its result, and that
+// the period's tally spans the days employed, so each rule below holds for all that it returns.
+// Nothing here runs.
+part overtime_definitions, overtime_lemmas
+
 import ../agreement { Agreement }
 import ../calendar { Calendar }
 import ../overtime { Statement, Tally }
@@ -167,234 +168,4 @@ pub proof fn an_invalid_calendar_never_gives_less_overtime(
   minutes_are_regular_or_overtime(under_invalid.weeks)
   minutes_are_regular_or_overtime(under_other.days)
   minutes_are_regular_or_overtime(under_other.weeks)
-}
-
-pub spec fn is_statement(calendar: Calendar, sheet: Timesheet, statement: Statement) -> Bool {
-  is_valid = keeps_agreement(calendar.agreement, calendar.planned)
-  employed = statement.period.span
-  calendar.agreement.period.covers(employed)
-    and is_all_within(sheet, employed)
-    and is_daily_pass(calendar, is_valid, employed, sheet, statement.days)
-    and is_weekly_pass(calendar, is_valid, employed, statement.days, statement.weeks)
-    and statement.weeks.sum(week => week.minutes) == statement.days.sum(day => day.regular())
-    and is_period_pass(calendar.agreement, employed, statement.weeks, statement.period)
-}
-
-// Every record on the timesheet is for one of these days.
-pub spec fn is_all_within(sheet: Timesheet, days: Span) -> Bool {
-  every index, entry in sheet.entries {
-    entry is none or days.first <= sheet.span.first + index <= days.last
-  }
-}
-
-// Each day of employment has a tally of all that was worked on it. Its limit is the standard day,
-// or a valid calendar's plan if that's longer.
-pub spec fn is_daily_pass(
-  calendar: Calendar,
-  is_valid: Bool,
-  employed: Span,
-  sheet: Timesheet,
-  days: [Tally],
-) -> Bool {
-  days.size == employed.last - employed.first + 1 and every index in 0..days.size {
-    day = employed.first + index
-    standard = calendar.agreement.standard_day
-    days[index].span.first == day
-      and days[index].span.last == day
-      and days[index].minutes == worked_on(sheet, day)
-      and days[index].limit
-        == if is_valid and planned_on(calendar, day) > standard {
-          planned_on(calendar, day)
-        } else {
-          standard
-        }
-  }
-}
-
-// Each day of employment is in the tally of one week.
-pub spec fn is_weekly_pass(
-  calendar: Calendar,
-  is_valid: Bool,
-  employed: Span,
-  days: [Tally],
-  weeks: [Tally],
-) -> Bool {
-  are_consecutive(weeks, employed.first, employed.last + 1)
-    and every week in weeks { is_week_tally(calendar, is_valid, employed, days, week) }
-}
-
-// The tally is for the employed days of one of the calendar's weeks, and has only their regular
-// time. Its limit is the standard week, or a valid calendar's plan for those days if that's longer.
-pub spec fn is_week_tally(
-  calendar: Calendar,
-  is_valid: Bool,
-  employed: Span,
-  days: [Tally],
-  week: Tally,
-) -> Bool {
-  period = calendar.agreement.period
-  first = period.first + (week.span.first - period.first) / 7 * 7
-  last = min(first + 6, period.last)
-  standard = calendar.agreement.standard_week * (last - first + 1) / 7
-  planned = planned_for(calendar, week.span)
-
-  week.span.first == max(first, employed.first)
-    and week.span.last == min(last, employed.last)
-    and week.minutes == part(days, employed, week.span).sum(day => day.regular())
-    and week.limit == if is_valid and planned > standard { planned } else { standard }
-}
-
-// The tally has only the weeks' regular time. Its limit is a standard week for each seven days of
-// employment, rounded down to a minute.
-pub spec fn is_period_pass(
-  agreement: Agreement,
-  employed: Span,
-  weeks: [Tally],
-  period: Tally,
-) -> Bool {
-  period.span == employed
-    and period.minutes == weeks.sum(week => week.regular())
-    and period.limit == agreement.standard_week * (employed.last - employed.first + 1) / 7
-}
-
-// The tallies' spans follow one another from the day `start` up to, but not including, `end`.
-pub spec fn are_consecutive(tallies: [Tally], start: Int, end: Int) -> Bool {
-  if tallies.is_empty() { return start == end }
-  tallies[0].span.first == start
-    and tallies[tallies.size - 1].span.last + 1 == end
-    and every index in 1..tallies.size {
-      tallies[index].span.first == tallies[index - 1].span.last + 1
-    }
-}
-
-pub spec fn worked_on(sheet: Timesheet, day: Int) -> Int {
-  if sheet.entries.get(day - sheet.span.first) is some(some(minutes)) { minutes } else { 0 }
-}
-
-spec fn planned_on(calendar: Calendar, day: Int) -> Int {
-  calendar.planned.get(day - calendar.agreement.period.first) else 0
-}
-
-spec fn planned_for(calendar: Calendar, span: Span) -> Int {
-  part(calendar.planned, calendar.agreement.period, span).sum()
-}
-
-// Given an item for each day of `whole`, returns those for the days of `span`.
-pub spec fn part<T: Exact>(items: [T], whole: Span, span: Span) -> [T] {
-  start = span.first - whole.first
-  end = span.last + 1 - whole.first
-  if 0 <= start <= end <= items.size { items[start..end] } else { [] }
-}
-
-proof fn all_work_is_tallied(sheet: Timesheet, employed: Span, days: [Tally]) {
-  require is_all_within(sheet, employed), days.size == employed.size()
-  require every index, day in days { day.minutes == worked_on(sheet, employed.first + index) }
-  claim days.sum(day => day.minutes) == sheet.entries.sum(entry => entry else 0)
-
-  work_is_tallied_before(sheet, employed, days, max(employed.last, sheet.span.last) + 1)
-}
-
-// The tallies and the timesheet have the same total for the days before `end`.
-proof fn work_is_tallied_before(sheet: Timesheet, employed: Span, days: [Tally], end: Int) {
-  require is_all_within(sheet, employed), days.size == employed.size()
-  require every index, day in days { day.minutes == worked_on(sheet, employed.first + index) }
-  decreases end - min(employed.first, sheet.span.first)
-  claim days[..min(max(end - employed.first, 0), days.size)].sum(day => day.minutes)
-    == sheet.entries[..min(max(end - sheet.span.first, 0), sheet.entries.size)].sum(
-      entry => entry else 0
-    )
-
-  if end > min(employed.first, sheet.span.first) {
-    work_is_tallied_before(sheet, employed, days, end - 1)
-  }
-}
-
-proof fn minutes_are_regular_or_overtime(tallies: [Tally]) {
-  claim tallies.sum(tally => tally.minutes)
-    == tallies.sum(tally => tally.regular()) + tallies.sum(tally => tally.overtime())
-}
-
-proof fn regular_time_is_within(days: [Tally], planned: [DayMinutes]) {
-  require days.size == planned.size, every index, day in days { day.minutes <= planned[index] }
-  claim days.sum(day => day.regular()) <= planned.sum()
-
-  if not days.is_empty() {
-    regular_time_is_within(days[..days.size - 1], planned[..days.size - 1])
-  }
-}
-
-proof fn regular_time_is_no_more(lower: [Tally], higher: [Tally]) {
-  require lower.size == higher.size
-  require every index, tally in lower { tally.regular() <= higher[index].regular() }
-  claim lower.sum(tally => tally.regular()) <= higher.sum(tally => tally.regular())
-
-  if not lower.is_empty() {
-    regular_time_is_no_more(lower[..lower.size - 1], higher[..lower.size - 1])
-  }
-}
-
-// Which days each weekly tally has depends only on the period and the days employed.
-pub proof fn weeks_are_the_calendars(
-  calendar: Calendar,
-  is_valid: Bool,
-  employed: Span,
-  days: [Tally],
-  weeks: [Tally],
-) {
-  spec period = calendar.agreement.period
-  spec skipped = (employed.first - period.first) / 7
-
-  require period.covers(employed), is_weekly_pass(calendar, is_valid, employed, days, weeks)
-
-  claim weeks.size == (employed.last - period.first) / 7 + 1 - skipped
-  claim every index, week in weeks {
-    first = period.first + 7 * (skipped + index)
-    week.span.first == max(first, employed.first)
-      and week.span.last == min(first + 6, employed.last)
-  }
-
-  prove every index in 0..weeks.size {
-    (weeks[index].span.first - period.first) / 7 == skipped + index
-  } by {
-    no_week_is_skipped(calendar, is_valid, employed, days, weeks, index)
-  }
-}
-
-proof fn no_week_is_skipped(
-  calendar: Calendar,
-  is_valid: Bool,
-  employed: Span,
-  days: [Tally],
-  weeks: [Tally],
-  index: Int,
-) {
-  spec period = calendar.agreement.period
-
-  require period.covers(employed), is_weekly_pass(calendar, is_valid, employed, days, weeks)
-  require 0 <= index < weeks.size
-
-  claim (weeks[index].span.first - period.first) / 7 == (employed.first - period.first) / 7 + index
-
-  if index > 0 {
-    no_week_is_skipped(calendar, is_valid, employed, days, weeks, index - 1)
-  }
-}
-
-proof fn week_limit_is_allowed(calendar: Calendar, employed: Span, days: [Tally], week: Tally) {
-  spec agreement = calendar.agreement
-
-  require agreement.period.covers(employed)
-  require is_week_tally(
-    calendar,
-    keeps_agreement(agreement, calendar.planned),
-    employed,
-    days,
-    week,
-  )
-
-  claim week.limit <= max(agreement.standard_week, agreement.max_week)
-
-  spec number = (week.span.first - agreement.period.first) / 7
-  prove 0 <= number < week_count(calendar.planned)
-  prove planned_for(calendar, week.span) <= days_of_week(calendar.planned, number).sum()
 }
