@@ -109,16 +109,11 @@ fn share_weeks(
   month: Span,
 ) -> List<Share> {
   proved require is_valid == keeps_agreement(calendar.agreement, calendar.planned)
-  proved require calendar.agreement.period.covers(statement.period.span)
+  proved require overtime_rules.has_its_weeks(calendar, statement)
     and statement.period.span.covers(month)
-  proved require overtime_rules.is_weekly_pass(
-    calendar, is_valid, statement.period.span, statement.days, statement.weeks,
-  )
   claim payroll_rules.are_week_shares(calendar, statement, month, result)
 
-  proof overtime_rules.weeks_are_the_calendars(
-    calendar, is_valid, statement.period.span, statement.days, statement.weeks,
-  )
+  proof overtime_rules.weeks_are_the_calendars(calendar, statement)
 
   start = calendar.agreement.period.week_of(statement.period.span.first).first
   statement.weeks[(month.first - start) / 7..(month.last - start) / 7 + 1].map(week => Share {
@@ -164,7 +159,7 @@ fn week_up_to(
 }
 
 fn share_period(calendar: Calendar, statement: Statement, month: Span, pay_early: Bool) -> Share? {
-  proved require payroll_rules.has_its_weeks(calendar, statement)
+  proved require overtime_rules.has_its_weeks(calendar, statement)
     and statement.period.span.covers(month)
   claim payroll_rules.is_period_share(calendar, statement, pay_early, month, result)
 
@@ -184,7 +179,7 @@ fn share_period(calendar: Calendar, statement: Statement, month: Span, pay_early
 // period's end, even if they're known to leave sooner, so that a later leaving date can't change a
 // closed month.
 fn period_up_to(calendar: Calendar, statement: Statement, closing_date: Int) -> Tally? {
-  proved require payroll_rules.has_its_weeks(calendar, statement)
+  proved require overtime_rules.has_its_weeks(calendar, statement)
     and closing_date >= statement.period.span.first - 1
   claim if statement.period.span.last <= closing_date {
     result == statement.period
@@ -199,13 +194,7 @@ fn period_up_to(calendar: Calendar, statement: Statement, closing_date: Int) -> 
   if employed.last <= closing_date { return statement.period }
 
   ended = statement.weeks[..(closing_date + 1 - period.week_of(employed.first).first) / 7]
-  proof overtime_rules.weeks_are_the_calendars(
-    calendar,
-    keeps_agreement(calendar.agreement, calendar.planned),
-    employed,
-    statement.days,
-    statement.weeks,
-  )
+  proof overtime_rules.weeks_are_the_calendars(calendar, statement)
   proof payroll_rules.ended_weeks_come_first(statement.weeks, closing_date, ended.size)
 
   latest = try ended.last()

@@ -13,6 +13,14 @@ pub spec fn is_statement(calendar: Calendar, sheet: Timesheet, statement: Statem
     and is_period_pass(calendar.agreement, employed, statement.weeks, statement.period)
 }
 
+// This is the part of `is_statement` that's about the weeks, and needs no timesheet.
+pub spec fn has_its_weeks(calendar: Calendar, statement: Statement) -> Bool {
+  is_valid = keeps_agreement(calendar.agreement, calendar.planned)
+  employed = statement.period.span
+  calendar.agreement.period.covers(employed)
+    and is_weekly_pass(calendar, is_valid, employed, statement.days, statement.weeks)
+}
+
 // Every record on the timesheet is for one of these days.
 pub spec fn is_all_within(sheet: Timesheet, days: Span) -> Bool {
   every index, entry in sheet.entries {

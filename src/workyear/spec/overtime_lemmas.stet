@@ -49,17 +49,13 @@ proof fn regular_time_is_no_more(lower: [Tally], higher: [Tally]) {
 }
 
 // Which days each weekly tally has depends only on the period and the days employed.
-pub proof fn weeks_are_the_calendars(
-  calendar: Calendar,
-  is_valid: Bool,
-  employed: Span,
-  days: [Tally],
-  weeks: [Tally],
-) {
+pub proof fn weeks_are_the_calendars(calendar: Calendar, statement: Statement) {
   spec period = calendar.agreement.period
+  spec employed = statement.period.span
+  spec weeks = statement.weeks
   spec skipped = (employed.first - period.first) / 7
 
-  require period.covers(employed), is_weekly_pass(calendar, is_valid, employed, days, weeks)
+  require has_its_weeks(calendar, statement)
 
   claim weeks.size == (employed.last - period.first) / 7 + 1 - skipped
   claim every index, week in weeks {
@@ -71,28 +67,20 @@ pub proof fn weeks_are_the_calendars(
   prove every index in 0..weeks.size {
     (weeks[index].span.first - period.first) / 7 == skipped + index
   } by {
-    no_week_is_skipped(calendar, is_valid, employed, days, weeks, index)
+    no_week_is_skipped(calendar, statement, index)
   }
 }
 
-proof fn no_week_is_skipped(
-  calendar: Calendar,
-  is_valid: Bool,
-  employed: Span,
-  days: [Tally],
-  weeks: [Tally],
-  index: Int,
-) {
+proof fn no_week_is_skipped(calendar: Calendar, statement: Statement, index: Int) {
   spec period = calendar.agreement.period
+  spec employed = statement.period.span
+  spec weeks = statement.weeks
 
-  require period.covers(employed), is_weekly_pass(calendar, is_valid, employed, days, weeks)
-  require 0 <= index < weeks.size
+  require has_its_weeks(calendar, statement), 0 <= index < weeks.size
 
   claim (weeks[index].span.first - period.first) / 7 == (employed.first - period.first) / 7 + index
 
-  if index > 0 {
-    no_week_is_skipped(calendar, is_valid, employed, days, weeks, index - 1)
-  }
+  if index > 0 { no_week_is_skipped(calendar, statement, index - 1) }
 }
 
 proof fn week_limit_is_allowed(calendar: Calendar, employed: Span, days: [Tally], week: Tally) {

@@ -136,14 +136,8 @@ pub proof fn an_invalid_calendar_never_gives_less_overtime(
   claim under_invalid.overtime() >= under_other.overtime()
 
   spec employed = under_invalid.period.span
-  weeks_are_the_calendars(invalid, false, employed, under_invalid.days, under_invalid.weeks)
-  weeks_are_the_calendars(
-    other,
-    keeps_agreement(other.agreement, other.planned),
-    employed,
-    under_other.days,
-    under_other.weeks,
-  )
+  weeks_are_the_calendars(invalid, under_invalid)
+  weeks_are_the_calendars(other, under_other)
 
   // No limit is higher under the invalid calendar, so no pass leaves more regular time.
   prove every index, day in under_invalid.days {

@@ -98,12 +98,9 @@ proof fn week_is_the_same(
   claim twin.span.first == week.span.first
   claim if min(week.span.last, twin.span.last) <= day { twin == week }
 
-  spec is_valid = keeps_agreement(calendar.agreement, calendar.planned)
   spec employed = one.statement.period.span
-  weeks_are_the_calendars(calendar, is_valid, employed, one.statement.days, one.statement.weeks)
-  weeks_are_the_calendars(
-    calendar, is_valid, other.statement.period.span, other.statement.days, other.statement.weeks,
-  )
+  weeks_are_the_calendars(calendar, one.statement)
+  weeks_are_the_calendars(calendar, other.statement)
   if min(week.span.last, twin.span.last) <= day {
     prove twin.span == week.span
     time_is_the_same(
@@ -186,12 +183,9 @@ proof fn ended_weeks_are_the_same(
   claim in_ended_weeks(one.statement.weeks, earlier)
     == in_ended_weeks(other.statement.weeks, earlier)
 
-  spec is_valid = keeps_agreement(calendar.agreement, calendar.planned)
   spec count = week_index(calendar, one.statement, earlier + 1)
-  weeks_are_the_calendars(calendar, is_valid, employed, one.statement.days, one.statement.weeks)
-  weeks_are_the_calendars(
-    calendar, is_valid, other.statement.period.span, other.statement.days, other.statement.weeks,
-  )
+  weeks_are_the_calendars(calendar, one.statement)
+  weeks_are_the_calendars(calendar, other.statement)
   ended_weeks_come_first(one.statement.weeks, earlier, count)
   ended_weeks_come_first(other.statement.weeks, earlier, count)
   prove every index in 0..count { one.statement.weeks[index] == other.statement.weeks[index] } by {
@@ -203,10 +197,8 @@ proof fn period_is_the_same(calendar: Calendar, day: Int, one: Settlement, other
   require have_same_start(calendar, day, one, other), one.statement.period.span.last <= day
   claim one.statement.period == other.statement.period
 
-  spec is_valid = keeps_agreement(calendar.agreement, calendar.planned)
-  spec employed = one.statement.period.span
-  weeks_are_the_calendars(calendar, is_valid, employed, one.statement.days, one.statement.weeks)
-  weeks_are_the_calendars(calendar, is_valid, employed, other.statement.days, other.statement.weeks)
+  weeks_are_the_calendars(calendar, one.statement)
+  weeks_are_the_calendars(calendar, other.statement)
   prove every index in 0..one.statement.weeks.size {
     one.statement.weeks[index] == other.statement.weeks[index]
   } by {

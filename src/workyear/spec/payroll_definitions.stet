@@ -197,13 +197,6 @@ spec fn period_due_by(calendar: Calendar, statement: Statement, pay_early: Bool,
   }
 }
 
-pub spec fn has_its_weeks(calendar: Calendar, statement: Statement) -> Bool {
-  is_valid = keeps_agreement(calendar.agreement, calendar.planned)
-  employed = statement.period.span
-  calendar.agreement.period.covers(employed)
-    and overtime_rules.is_weekly_pass(calendar, is_valid, employed, statement.days, statement.weeks)
-}
-
 // Where the week that has this day is among the statement's.
 spec fn week_index(calendar: Calendar, statement: Statement, day: Int) -> Int {
   start = calendar.agreement.period.first

@@ -10,7 +10,7 @@ import ../payroll { Payslip, Share }
 import ../span { Span }
 import ../timesheet { Timesheet }
 import ./month_boundaries { is_closing_date, pay_month_of }
-import ./overtime_rules { is_statement, part, weeks_are_the_calendars, worked_on }
+import ./overtime_rules { has_its_weeks, is_statement, part, weeks_are_the_calendars, worked_on }
 import ./validity { keeps_agreement }
 
 // Two settlements that were given the same hours and employment up to a closing date have the same

@@ -64,13 +64,7 @@ proof fn week_shares_add_up(
       + paid(shares[..min(max(count - start, 0), shares.size)])
   claim start + shares.size <= statement.weeks.size
 
-  weeks_are_the_calendars(
-    calendar,
-    keeps_agreement(calendar.agreement, calendar.planned),
-    statement.period.span,
-    statement.days,
-    statement.weeks,
-  )
+  weeks_are_the_calendars(calendar, statement)
   if count > 0 {
     week_shares_add_up(calendar, sheet, statement, month, shares, count - 1)
     spec week = statement.weeks[count - 1]
@@ -113,13 +107,7 @@ proof fn nothing_is_taken_back(
     is_payslip(calendar, statement, closing, pay_early, slip)
   claim has_no_negative_figure(slip)
 
-  weeks_are_the_calendars(
-    calendar,
-    keeps_agreement(calendar.agreement, calendar.planned),
-    statement.period.span,
-    statement.days,
-    statement.weeks,
-  )
+  weeks_are_the_calendars(calendar, statement)
   spec start = week_index(calendar, statement, slip.span.first)
   prove every index in 0..slip.weeks.size { slip.weeks[index].overtime() >= 0 } by {
     what_is_over_stays_over(
