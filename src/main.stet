@@ -102,7 +102,7 @@ fn print(text: Str) {
 fn check_calendar(calendar: Calendar) -> Outcome {
   breaches = calendar.breaches()
   if breaches.is_empty() {
-    print(report.describe_valid(calendar))
+    print(report.describe_valid_calendar(calendar))
     :valid_calendar
   } else {
     print(report.describe_breaches(breaches))
@@ -111,7 +111,7 @@ fn check_calendar(calendar: Calendar) -> Outcome {
 }
 
 fn report_overtime(options: Overtime) -> Outcome {
-  claim before report.Layout.rows(_, employee, statement) {
+  claim before report.OvertimeLayout.rows(_, employee, statement) {
     any input.read_agreement(_) returned agreement {
       input.is_listed(agreement, employee, statement.period.span)
         and statement.period.limit == agreement.standard_week * statement.period.span.size() / 7
@@ -119,7 +119,7 @@ fn report_overtime(options: Overtime) -> Outcome {
   }
 
   // Each statement is from that person's filled timesheet, under the calendar that was read.
-  claim before report.Layout.rows(_, employee, statement) {
+  claim before report.OvertimeLayout.rows(_, employee, statement) {
     any overtime.settle(calendar, sheet) returned settled {
       settled == statement
         and any load_calendar returned loaded { loaded == calendar }
@@ -127,23 +127,23 @@ fn report_overtime(options: Overtime) -> Outcome {
     }
   }
 
-  claim before report.Layout.rows(layout) { (layout == :detail) == options.detail }
+  claim before report.OvertimeLayout.rows(layout) { (layout == :detail) == options.detail }
 
   // Nobody who was employed is left out.
   claim if succeeds {
     any input.Staff.read_hours(staff, _) returned _ {
-      every employee, person in staff.people { person.sheet is none or is_reported(employee) }
+      every employee, person in staff.people { person.sheet is none or has_overtime_rows(employee) }
     }
   }
 
   calendar = load_calendar(options.agreement, options.calendar)
   staff = load_staff(options.staff, options.hours, calendar)
 
-  layout: report.Layout = if options.detail { :detail } else { :totals }
+  layout: report.OvertimeLayout = if options.detail { :detail } else { :totals }
   var output = "{layout.header}\n"
   for employee, person in staff.people {
     invariant every id, listed in staff.people {
-      _rest.has(id) or listed.sheet is none or is_reported(id)
+      _rest.has(id) or listed.sheet is none or has_overtime_rows(id)
     }
 
     if person.sheet is some(sheet) {
@@ -167,7 +167,7 @@ fn report_overtime(options: Overtime) -> Outcome {
 fn report_payroll(options: Payroll) -> Outcome {
   // The payslips are from that person's filled timesheet and dates, under the calendar that was
   // read and the closing day that was asked for. They pay early just if that was asked for too.
-  claim before selected_rows(_, employee, payslips, _) {
+  claim before payroll_rows(_, employee, payslips, _) {
     any payroll.settle(calendar, sheet, joined, left, closing, pay_early) returned settled {
       settled == payslips
         and closing == options.closing
@@ -182,7 +182,7 @@ fn report_payroll(options: Payroll) -> Outcome {
     }
   }
 
-  claim before report.PayLayout.rows(layout, _, payslip) {
+  claim before report.PayrollLayout.rows(layout, _, payslip) {
     (layout == :detail) == options.detail
       and (if options.month is some(month) { payslip.month == month })
   }
@@ -191,7 +191,7 @@ fn report_payroll(options: Payroll) -> Outcome {
   claim if succeeds {
     any input.Staff.read_hours(staff, _) returned _ {
       every employee, person in staff.people {
-        person.sheet is none or is_paid(employee, options.month)
+        person.sheet is none or has_payroll_rows(employee, options.month)
       }
     }
   }
@@ -217,11 +217,11 @@ fn report_payroll(options: Payroll) -> Outcome {
     }
   }
 
-  layout: report.PayLayout = if options.detail { :detail } else { :totals }
+  layout: report.PayrollLayout = if options.detail { :detail } else { :totals }
   var output = "{layout.header}\n"
   for employee, person in staff.people {
     invariant every id, listed in staff.people {
-      _rest.has(id) or listed.sheet is none or is_paid(id, options.month)
+      _rest.has(id) or listed.sheet is none or has_payroll_rows(id, options.month)
     }
 
     sheet = person.sheet else continue
@@ -236,7 +236,7 @@ fn report_payroll(options: Payroll) -> Outcome {
       panic("the staff list and the hours were checked as they were read")
     }
 
-    output.add(selected_rows(layout, employee, payslips, options.month))
+    output.add(payroll_rows(layout, employee, payslips, options.month))
   }
 
   print(output)
@@ -250,15 +250,15 @@ fn report_payroll(options: Payroll) -> Outcome {
 }
 
 // Returns the rows for one month, or for all of them if `month` is none.
-fn selected_rows(
-  layout: report.PayLayout,
+fn payroll_rows(
+  layout: report.PayrollLayout,
   employee: Str,
   payslips: [Payslip],
   month: PayMonth?,
 ) -> Text {
   claim every payslip in payslips {
     (month is some(asked) and asked != payslip.month)
-      or any report.PayLayout.rows(_, reported, written) returned _ {
+      or any report.PayrollLayout.rows(_, reported, written) returned _ {
         reported == employee and written == payslip
       }
   }
@@ -287,12 +287,12 @@ spec fn is_filled_sheet(employee: Str, sheet: Timesheet) -> Bool {
   }
 }
 
-spec fn is_reported(employee: Str) -> Bool {
-  any report.Layout.rows(_, reported, _) returned _ { reported == employee }
+spec fn has_overtime_rows(employee: Str) -> Bool {
+  any report.OvertimeLayout.rows(_, reported, _) returned _ { reported == employee }
 }
 
-spec fn is_paid(employee: Str, month: PayMonth?) -> Bool {
-  any selected_rows(_, reported, _, asked) returned _ { reported == employee and asked == month }
+spec fn has_payroll_rows(employee: Str, month: PayMonth?) -> Bool {
+  any payroll_rows(_, reported, _, asked) returned _ { reported == employee and asked == month }
 }
 
 fn run(command: Command) -> Outcome {

@@ -6,7 +6,7 @@ import ./workyear/overtime { Statement, Tally }
 import ./workyear/paymonth { PayMonth }
 import ./workyear/payroll { Payslip, Share }
 
-pub fn describe_valid(calendar: Calendar) -> Text {
+pub fn describe_valid_calendar(calendar: Calendar) -> Text {
   period = calendar.agreement.period
   workdays = calendar.workdays(period).with_noun("workday", "workdays")
   planned = format_minutes(calendar.planned_minutes(period))
@@ -16,10 +16,10 @@ pub fn describe_valid(calendar: Calendar) -> Text {
 
 // Returns a line for each breach.
 pub fn describe_breaches(breaches: [Breach]) -> Text {
-  breaches.map(breach => "{breach.span}: {describe(breach)}\n").join("")
+  breaches.map(breach => "{breach.span}: {describe_breach(breach)}\n").join("")
 }
 
-fn describe(breach: Breach) -> Text {
+fn describe_breach(breach: Breach) -> Text {
   match breach.rule {
     :max_day => too_much_time(breach, "in a day")
     :max_week => too_much_time(breach, "in a week")
@@ -41,43 +41,43 @@ fn too_many(breach: Breach, noun: Str, scope: Str) -> Text {
 }
 
 // Totals have a row for each employee. Detail has one for each day, week or period with overtime.
-pub table Layout | header: Str {
-  totals         | "employee,first,last,worked,regular,daily,weekly,period,overtime"
-  detail         | "employee,first,last,pass,counted,limit,overtime"
+pub table OvertimeLayout | header: Str {
+  totals                 | "employee,first,last,worked,regular,daily,weekly,period,overtime"
+  detail                 | "employee,first,last,pass,counted,limit,overtime"
 }
 
 // Returns one employee's rows of CSV.
-pub fn Layout.rows(self, employee: Str, statement: Statement) -> Text {
+pub fn OvertimeLayout.rows(self, employee: Str, statement: Statement) -> Text {
   // The detail has a row for each tally with overtime, and no more rows than that. Each pass's
   // total is the sum of the same tallies, so the two layouts agree.
   claim if self == :detail {
-    are_written(employee, "daily", statement.days)
-      and are_written(employee, "weekly", statement.weeks)
-      and are_written(employee, "period", [statement.period])
+    is_overtime_detail_written(employee, "daily", statement.days)
+      and is_overtime_detail_written(employee, "weekly", statement.weeks)
+      and is_overtime_detail_written(employee, "period", [statement.period])
       and csv.Writer.write_row.calls.size
-        == count_with_overtime(statement.days)
-          + count_with_overtime(statement.weeks)
-          + count_with_overtime([statement.period])
+        == count_overtime_detail_rows(statement.days)
+          + count_overtime_detail_rows(statement.weeks)
+          + count_overtime_detail_rows([statement.period])
   }
 
   claim if self == :totals {
-    csv.Writer.write_row.calls.size == 1 and are_totals_written(employee, statement)
+    csv.Writer.write_row.calls.size == 1 and are_overtime_totals_written(employee, statement)
   }
 
   var writer = csv.Writer.for_people(',', line_ending: :lf)
   match self {
-    :totals => write_totals(edit writer, employee, statement)
+    :totals => write_overtime_totals(edit writer, employee, statement)
     :detail => {
-      write_detail(edit writer, employee, "daily", statement.days)
-      write_detail(edit writer, employee, "weekly", statement.weeks)
-      write_detail(edit writer, employee, "period", [statement.period])
+      write_overtime_detail(edit writer, employee, "daily", statement.days)
+      write_overtime_detail(edit writer, employee, "weekly", statement.weeks)
+      write_overtime_detail(edit writer, employee, "period", [statement.period])
     }
   }
 
   writer.take_text()
 }
 
-fn write_totals(edit writer: csv.Writer, employee: Str, statement: Statement) {
+fn write_overtime_totals(edit writer: csv.Writer, employee: Str, statement: Statement) {
   employed = statement.period.span
   writer.write_row([
     employee,
@@ -92,12 +92,12 @@ fn write_totals(edit writer: csv.Writer, employee: Str, statement: Statement) {
   ])
 }
 
-fn write_detail(edit writer: csv.Writer, employee: Str, pass: Str, tallies: [Tally]) {
-  claim are_written(employee, pass, tallies)
-  claim csv.Writer.write_row.calls.size == count_with_overtime(tallies)
+fn write_overtime_detail(edit writer: csv.Writer, employee: Str, pass: Str, tallies: [Tally]) {
+  claim is_overtime_detail_written(employee, pass, tallies)
+  claim csv.Writer.write_row.calls.size == count_overtime_detail_rows(tallies)
 
   for done, tally in tallies {
-    invariant csv.Writer.write_row.calls.size == count_with_overtime(tallies[..done])
+    invariant csv.Writer.write_row.calls.size == count_overtime_detail_rows(tallies[..done])
 
     if tally.overtime() == 0 { continue }
     writer.write_row([
@@ -112,12 +112,12 @@ fn write_detail(edit writer: csv.Writer, employee: Str, pass: Str, tallies: [Tal
   }
 }
 
-spec fn count_with_overtime(tallies: [Tally]) -> Int {
+spec fn count_overtime_detail_rows(tallies: [Tally]) -> Int {
   tallies.count(tally => tally.minutes > tally.limit)
 }
 
 // Each of the tallies that has overtime was written as a row, with its dates and figures.
-spec fn are_written(employee: Str, pass: Str, tallies: [Tally]) -> Bool {
+spec fn is_overtime_detail_written(employee: Str, pass: Str, tallies: [Tally]) -> Bool {
   every tally in tallies {
     tally.minutes <= tally.limit or any csv.Writer.write_row(_, cells) returned _ {
       cells.size == 7
@@ -132,7 +132,7 @@ spec fn are_written(employee: Str, pass: Str, tallies: [Tally]) -> Bool {
   }
 }
 
-spec fn are_totals_written(employee: Str, statement: Statement) -> Bool {
+spec fn are_overtime_totals_written(employee: Str, statement: Statement) -> Bool {
   any csv.Writer.write_row(_, cells) returned _ {
     cells.size == 9
       and cells[0] == employee
@@ -144,37 +144,37 @@ spec fn are_totals_written(employee: Str, statement: Statement) -> Bool {
 
 // Totals have a row for each employee and pay month. Detail has one for each day, week or period
 // that gives a month some overtime.
-pub table PayLayout | header: Str {
-  totals            | "employee,month,first,last,worked,daily,weekly,period,overtime,to_date"
-  detail            | "employee,month,first,last,pass,counted,limit,earlier,overtime"
+pub table PayrollLayout | header: Str {
+  totals                | "employee,month,first,last,worked,daily,weekly,period,overtime,to_date"
+  detail                | "employee,month,first,last,pass,counted,limit,earlier,overtime"
 }
 
 // Returns one employee's rows of CSV for one pay month.
-pub fn PayLayout.rows(self, employee: Str, payslip: Payslip) -> Text {
+pub fn PayrollLayout.rows(self, employee: Str, payslip: Payslip) -> Text {
   // The detail has a row for each share with overtime, and no more rows than that. Each pass's
   // figure is the sum of the same shares, so the two layouts agree.
   claim if self == :detail {
-    are_shares_written(employee, payslip.month, "daily", payslip.days)
-      and are_shares_written(employee, payslip.month, "weekly", payslip.weeks)
-      and are_shares_written(employee, payslip.month, "period", period_shares(payslip))
+    is_payroll_detail_written(employee, payslip.month, "daily", payslip.days)
+      and is_payroll_detail_written(employee, payslip.month, "weekly", payslip.weeks)
+      and is_payroll_detail_written(employee, payslip.month, "period", period_shares(payslip))
       and csv.Writer.write_row.calls.size
-        == count_paying(payslip.days)
-          + count_paying(payslip.weeks)
-          + count_paying(period_shares(payslip))
+        == count_payroll_detail_rows(payslip.days)
+          + count_payroll_detail_rows(payslip.weeks)
+          + count_payroll_detail_rows(period_shares(payslip))
   }
 
   claim if self == :totals {
-    csv.Writer.write_row.calls.size == 1 and is_payslip_written(employee, payslip)
+    csv.Writer.write_row.calls.size == 1 and are_payroll_totals_written(employee, payslip)
   }
 
   var writer = csv.Writer.for_people(',', line_ending: :lf)
   match self {
-    :totals => write_payslip(edit writer, employee, payslip)
+    :totals => write_payroll_totals(edit writer, employee, payslip)
     :detail => {
-      write_shares(edit writer, employee, payslip.month, "daily", payslip.days)
-      write_shares(edit writer, employee, payslip.month, "weekly", payslip.weeks)
+      write_payroll_detail(edit writer, employee, payslip.month, "daily", payslip.days)
+      write_payroll_detail(edit writer, employee, payslip.month, "weekly", payslip.weeks)
       if payslip.period is some(share) {
-        write_shares(edit writer, employee, payslip.month, "period", [share])
+        write_payroll_detail(edit writer, employee, payslip.month, "period", [share])
       }
     }
   }
@@ -182,7 +182,7 @@ pub fn PayLayout.rows(self, employee: Str, payslip: Payslip) -> Text {
   writer.take_text()
 }
 
-fn write_payslip(edit writer: csv.Writer, employee: Str, payslip: Payslip) {
+fn write_payroll_totals(edit writer: csv.Writer, employee: Str, payslip: Payslip) {
   writer.write_row([
     employee,
     "{payslip.month}",
@@ -197,18 +197,18 @@ fn write_payslip(edit writer: csv.Writer, employee: Str, payslip: Payslip) {
   ])
 }
 
-fn write_shares(
+fn write_payroll_detail(
   edit writer: csv.Writer,
   employee: Str,
   month: PayMonth,
   pass: Str,
   shares: [Share],
 ) {
-  claim are_shares_written(employee, month, pass, shares)
-  claim csv.Writer.write_row.calls.size == count_paying(shares)
+  claim is_payroll_detail_written(employee, month, pass, shares)
+  claim csv.Writer.write_row.calls.size == count_payroll_detail_rows(shares)
 
   for done, share in shares {
-    invariant csv.Writer.write_row.calls.size == count_paying(shares[..done])
+    invariant csv.Writer.write_row.calls.size == count_payroll_detail_rows(shares[..done])
 
     if share.overtime() == 0 { continue }
     writer.write_row([
@@ -229,10 +229,17 @@ spec fn period_shares(payslip: Payslip) -> [Share] {
   if payslip.period is some(share) { [share] } else { [] }
 }
 
-spec fn count_paying(shares: [Share]) -> Int { shares.count(share => share.overtime() > 0) }
+spec fn count_payroll_detail_rows(shares: [Share]) -> Int {
+  shares.count(share => share.overtime() > 0)
+}
 
 // Each of the shares that has overtime was written as a row, with its month, dates and figures.
-spec fn are_shares_written(employee: Str, month: PayMonth, pass: Str, shares: [Share]) -> Bool {
+spec fn is_payroll_detail_written(
+  employee: Str,
+  month: PayMonth,
+  pass: Str,
+  shares: [Share],
+) -> Bool {
   every share in shares {
     share.overtime() <= 0 or any csv.Writer.write_row(_, cells) returned _ {
       cells.size == 9
@@ -249,7 +256,7 @@ spec fn are_shares_written(employee: Str, month: PayMonth, pass: Str, shares: [S
   }
 }
 
-spec fn is_payslip_written(employee: Str, payslip: Payslip) -> Bool {
+spec fn are_payroll_totals_written(employee: Str, payslip: Payslip) -> Bool {
   any csv.Writer.write_row(_, cells) returned _ {
     cells.size == 10
       and cells[0] == employee
