@@ -16,17 +16,3 @@ import ./workyear/timesheet { Timesheet }
 pub data Invalid { message: Text }
 
 type EmployeeId = Text where not it.is_blank(), "can't be blank"
-
-// Returns true if nobody has a row for any of these days, though the calendar plans work on one of
-// them when someone was employed.
-pub fn Staff.is_missing_hours(self, calendar: Calendar, days: Span) -> Bool {
-  var is_work_planned = false
-  for _, person in @people {
-    sheet = person.sheet else continue
-    employed = sheet.span.overlap(days) else continue
-    if sheet.has_record_in(employed) { return false }
-    if calendar.workdays(employed) > 0 { is_work_planned = true }
-  }
-
-  is_work_planned
-}

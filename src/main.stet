@@ -8,6 +8,7 @@ import ./workyear/calendar { Calendar }
 import ./workyear/overtime
 import ./workyear/paymonth { ClosingDay, PayMonth }
 import ./workyear/payroll { Payslip }
+import ./workyear/span { Span }
 import ./workyear/timesheet { Timesheet }
 
 // No calendar is judged, and nobody is settled, by standard hours that are over the ceilings.
@@ -65,14 +66,12 @@ table Outcome      | exit_code: u8 {
 
 data Failure { outcome: Outcome, message: Text }
 
-fn load<T: Owned>(file: cli.File, parse: fn(Str) -> T fails input.Invalid) -> T {
-  text = io.read_text(file.path()) catch e {
-    fail Failure { outcome: :bad_input, message: "{e.unquoted()}" }
-  }
+fn bad_input(take message: Text) -> Failure { Failure { outcome: :bad_input, message } }
 
-  parse(text) catch e {
-    fail Failure { outcome: :bad_input, message: "{file}: {e.message}" }
-  }
+fn load<T: Owned>(file: cli.File, parse: fn(Str) -> T fails input.Invalid) -> T {
+  text = io.read_text(file.path()) catch e { fail bad_input("{e.unquoted()}") }
+
+  parse(text) catch e { fail bad_input("{file}: {e.message}") }
 }
 
 fn load_calendar(agreement_file: cli.File, calendar_file: cli.File) -> Calendar {
@@ -197,26 +196,55 @@ fn report_payroll(options: Payroll) -> Outcome {
   }
 
   calendar = load_calendar(options.agreement, options.calendar)
+  if options.month is some(month) {
+    report_one_month(options, calendar, month)
+  } else {
+    print_payroll(options, calendar, load_staff(options.staff, options.hours, calendar))
+  }
+
+  warn_if_invalid(calendar)
+}
+
+// Prints the month that `--month` names, with that option's two refusals and its warning.
+fn report_one_month(options: Payroll, calendar: Calendar, month: PayMonth) {
   period = calendar.agreement.period
-  if options.month is some(month) and not month.has_any(period, options.closing) {
-    fail Failure {
-      outcome: :bad_input,
-      message: "--month: {month} has no day of the period ({period})",
-    }
+  if not month.has_any(period, options.closing) {
+    fail bad_input("--month: {month} has no day of the period ({period})")
   }
 
   staff = load_staff(options.staff, options.hours, calendar)
 
   // A month's weekly and period overtime depend on the hours before it.
-  if options.month is some(month)
-      and month.days_before(period, options.closing) is some(earlier)
-      and staff.is_missing_hours(calendar, earlier) {
-    fail Failure {
-      outcome: :bad_input,
-      message: "{options.hours}: must cover the period from its start, but has no row before pay month {month}",
-    }
+  if month.days_before(period, options.closing) is some(earlier)
+      and is_missing_hours(staff, calendar, earlier) {
+    fail bad_input(
+      "{options.hours}: must cover the period from its start, but has no row before pay month {month}"
+    )
   }
 
+  print_payroll(options, calendar, staff)
+  if not month.is_within(period, options.closing) {
+    io.print_error(
+      "workyear: pay month {month} has days outside the period, so run it with the other period's files too"
+    )
+  }
+}
+
+// Returns true if nobody has a row for any of these days, though the calendar plans work on one of
+// them when someone was employed.
+fn is_missing_hours(staff: input.Staff, calendar: Calendar, days: Span) -> Bool {
+  var is_work_planned = false
+  for _, person in staff.people {
+    sheet = person.sheet else continue
+    employed = sheet.span.overlap(days) else continue
+    if sheet.has_record_in(employed) { return false }
+    if calendar.workdays(employed) > 0 { is_work_planned = true }
+  }
+
+  is_work_planned
+}
+
+fn print_payroll(options: Payroll, calendar: Calendar, staff: input.Staff) {
   layout: report.PayrollLayout = if options.detail { :detail } else { :totals }
   var output = "{layout.header}\n"
   for employee, person in staff.people {
@@ -240,13 +268,6 @@ fn report_payroll(options: Payroll) -> Outcome {
   }
 
   print(output)
-  if options.month is some(month) and not month.is_within(period, options.closing) {
-    io.print_error(
-      "workyear: pay month {month} has days outside the period, so run it with the other period's files too"
-    )
-  }
-
-  warn_if_invalid(calendar)
 }
 
 // Returns the rows for one month, or for all of them if `month` is none.
