@@ -98,6 +98,9 @@ fn print(text: Str) {
   }
 }
 
+// A warning may take several lines, so it isn't logged as a failure's message is.
+fn warn(message: Str) { io.print_error("workyear: {message}") }
+
 fn check_calendar(calendar: Calendar) -> Outcome {
   breaches = calendar.breaches()
   if breaches.is_empty() {
@@ -224,8 +227,8 @@ fn report_one_month(options: Payroll, calendar: Calendar, month: PayMonth) {
 
   print_payroll(options, calendar, staff)
   if not month.is_within(period, options.closing) {
-    io.print_error(
-      "workyear: pay month {month} has days outside the period, so run it with the other period's files too"
+    warn(
+      "pay month {month} has days outside the period, so run it with the other period's files too"
     )
   }
 }
@@ -296,8 +299,10 @@ fn warn_if_invalid(calendar: Calendar) -> Outcome {
   breaches = calendar.breaches()
   if breaches.is_empty() { return :valid_calendar }
 
-  Log.line("workyear: the calendar isn't valid, so overtime starts at the standard day and week")
-  io.print_error(report.describe_breaches(breaches).trim_end())
+  listed = report.describe_breaches(breaches)
+  warn(
+    "the calendar isn't valid, so overtime starts at the standard day and week\n{listed.trim_end()}"
+  )
   :invalid_calendar
 }
 
