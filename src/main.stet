@@ -2,6 +2,7 @@
 import cli
 import io
 import system
+import time { Date }
 import ./input
 import ./report
 import ./workyear/calendar { Calendar }
@@ -57,6 +58,9 @@ Payroll is cli.Cli {
   month as "--month YYYY-MM"
 }
 
+// The subcommands that print a table, each with the options that choose its rows.
+type Table = overtime(Overtime) | payroll(Payroll)
+
 table Outcome      | exit_code: u8 {
   valid_calendar   | 0
   invalid_calendar | 1
@@ -98,7 +102,7 @@ fn print(text: Str) {
   }
 }
 
-// A warning may take several lines, so it isn't logged as a failure's message is.
+// A warning may have several lines, so it can't use `io.report` as a failure's message does.
 fn warn(message: Str) { io.print_error("workyear: {message}") }
 
 fn check_calendar(calendar: Calendar) -> Outcome {
@@ -140,29 +144,7 @@ fn report_overtime(options: Overtime) -> Outcome {
 
   calendar = load_calendar(options.agreement, options.calendar)
   staff = load_staff(options.staff, options.hours, calendar)
-
-  layout: report.OvertimeLayout = if options.detail { :detail } else { :totals }
-  var output = "{layout.header}\n"
-  for employee, person in staff.people {
-    invariant every id, listed in staff.people {
-      _rest.has(id) or listed.sheet is none or has_overtime_rows(id)
-    }
-
-    if person.sheet is some(sheet) {
-      statement = overtime.settle(
-        calendar,
-        sheet,
-        joined: person.joined,
-        left: person.left,
-      ) catch _ {
-        panic("the staff list and the hours were checked as they were read")
-      }
-
-      output.add(layout.rows(employee, statement))
-    }
-  }
-
-  print(output)
+  print_table(:overtime(options), calendar, staff)
   warn_if_invalid(calendar)
 }
 
@@ -202,7 +184,7 @@ fn report_payroll(options: Payroll) -> Outcome {
   if options.month is some(month) {
     report_one_month(options, calendar, month)
   } else {
-    print_payroll(options, calendar, load_staff(options.staff, options.hours, calendar))
+    print_table(:payroll(options), calendar, load_staff(options.staff, options.hours, calendar))
   }
 
   warn_if_invalid(calendar)
@@ -210,6 +192,8 @@ fn report_payroll(options: Payroll) -> Outcome {
 
 // Prints the month that `--month` names, with that option's two refusals and its warning.
 fn report_one_month(options: Payroll, calendar: Calendar, month: PayMonth) {
+  proved require input.has_lawful_standards(calendar.agreement)
+
   period = calendar.agreement.period
   if not month.has_any(period, options.closing) {
     fail bad_input("--month: {month} has no day of the period ({period})")
@@ -225,7 +209,7 @@ fn report_one_month(options: Payroll, calendar: Calendar, month: PayMonth) {
     )
   }
 
-  print_payroll(options, calendar, staff)
+  print_table(:payroll(options), calendar, staff)
   if not month.is_within(period, options.closing) {
     warn(
       "pay month {month} has days outside the period, so run it with the other period's files too"
@@ -247,30 +231,62 @@ fn is_missing_hours(staff: input.Staff, calendar: Calendar, days: Span) -> Bool 
   is_work_planned
 }
 
-fn print_payroll(options: Payroll, calendar: Calendar, staff: input.Staff) {
-  layout: report.PayrollLayout = if options.detail { :detail } else { :totals }
-  var output = "{layout.header}\n"
+// Prints the header, and then the rows of each person who was employed during the period.
+fn print_table(table: Table, calendar: Calendar, staff: input.Staff) {
+  proved require input.has_lawful_standards(calendar.agreement)
+  claim every employee, person in staff.people { person.sheet is none or table.has_rows(employee) }
+
+  var output = "{table.header()}\n"
   for employee, person in staff.people {
     invariant every id, listed in staff.people {
-      _rest.has(id) or listed.sheet is none or has_payroll_rows(id, options.month)
+      _rest.has(id) or listed.sheet is none or table.has_rows(id)
     }
 
     sheet = person.sheet else continue
-    payslips = payroll.settle(
-      calendar,
-      sheet,
-      joined: person.joined,
-      left: person.left,
-      closing: options.closing,
-      pay_early: options.pay_early,
-    ) catch _ {
+    rows = table.settled_rows(calendar, employee, sheet, person.joined, person.left) catch _ {
       panic("the staff list and the hours were checked as they were read")
     }
 
-    output.add(payroll_rows(layout, employee, payslips, options.month))
+    output.add(rows)
   }
 
   print(output)
+}
+
+fn Table.header(self) -> Str {
+  match self {
+    :overtime(options) => options.layout().header
+    :payroll(options) => options.layout().header
+  }
+}
+
+// Settles one person, and returns their rows.
+fn Table.settled_rows(
+  self,
+  calendar: Calendar,
+  employee: Str,
+  sheet: Timesheet,
+  joined: Date?,
+  left: Date?,
+) -> Text {
+  match self {
+    :overtime(options) => {
+      statement = overtime.settle(calendar, sheet, joined, left)
+      options.layout().rows(employee, statement)
+    }
+    :payroll(options) => {
+      payslips = payroll.settle(calendar, sheet, joined, left, options.closing, options.pay_early)
+      payroll_rows(options.layout(), employee, payslips, options.month)
+    }
+  }
+}
+
+fn Overtime.layout(self) -> report.OvertimeLayout {
+  if @detail { :detail } else { :totals }
+}
+
+fn Payroll.layout(self) -> report.PayrollLayout {
+  if @detail { :detail } else { :totals }
 }
 
 // Returns the rows for one month, or for all of them if `month` is none.
@@ -313,10 +329,18 @@ spec fn is_filled_sheet(employee: Str, sheet: Timesheet) -> Bool {
   }
 }
 
+spec fn Table.has_rows(self, employee: Str) -> Bool {
+  match self {
+    :overtime(_) => has_overtime_rows(employee)
+    :payroll(options) => has_payroll_rows(employee, options.month)
+  }
+}
+
 spec fn has_overtime_rows(employee: Str) -> Bool {
   any report.OvertimeLayout.rows(_, reported, _) returned _ { reported == employee }
 }
 
+// The employee's rows were made for `month`, or for every month if it's none. There may be no rows.
 spec fn has_payroll_rows(employee: Str, month: PayMonth?) -> Bool {
   any payroll_rows(_, reported, _, asked) returned _ { reported == employee and asked == month }
 }
