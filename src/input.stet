@@ -15,4 +15,5 @@ import ./workyear/timesheet { Timesheet }
 // Says what's wrong with a file, and where in it.
 pub data Invalid { message: Text }
 
+type DayHours = Hours where it.minutes <= 24 * 60, "can't be more than 24:00"
 type EmployeeId = Text where not it.is_blank(), "can't be blank"

@@ -5,7 +5,6 @@ part of input
 const max_standard_day = 8 * 60
 const max_standard_week = 40 * 60
 
-type DayHours = Hours where it.minutes <= 24 * 60, "can't be more than 24:00"
 type WeekHours = Hours where it.minutes <= 7 * 24 * 60, "can't be more than 168:00"
 
 data DateRange { first: Date, last: Date } where first <= last, "can't end before it starts"
