@@ -66,6 +66,7 @@ closing, run it with the hours so far:
     Aoki,2027-04,2027-04-05,2027-04-20,121:00,1:00,4:00,0:00,5:00,5:00
     Baba,2027-04,2027-04-05,2027-04-18,100:00,0:00,0:00,20:00,20:00,20:00
     Chiba,2027-04,2027-04-19,2027-04-20,16:00,0:00,0:00,0:00,0:00,0:00
+    workyear: pay month 2027-04 has days outside the period, so run it with the other period's files too
 
 **The hours must cover the period from its start, and not just the month.** With `--month`, they're
 refused if nobody has a row before that month, though the calendar plans work on an earlier day when
@@ -93,6 +94,7 @@ is for all of the person's days in the week, and `earlier` is what the closing m
     employee,month,first,last,pass,counted,limit,earlier,overtime
     Aoki,2027-05,2027-04-26,2027-04-26,daily,9:00,8:00,0:00,1:00
     Aoki,2027-05,2027-04-05,2027-05-09,period,201:00,200:00,0:00,1:00
+    workyear: pay month 2027-05 has days outside the period, so run it with the other period's files too
 
 A missing or bad `--closing` is refused, and so is a `--month` that's malformed or has no day of the
 period. Any option that's given twice is refused, even with the same value.
@@ -118,10 +120,11 @@ that closes before a person's last day counts their time in the weeks that have 
 weeks' daily and weekly overtime. It pays what's over their limit for the period, less what earlier
 months paid. The month of their last day pays the rest, so the totals are the same.
 
-Nobody in example/ passes the limit early. But say that a period runs from April 5 to 27, so its
+In example/pay-early/, the period runs from April 5 to 27, so its
 limit is 131:25, and Aoki has 140:00 to count by April 25 and 11:25 more after it:
 
-    $ ../tmp/main payroll agreement.json calendar.csv staff.csv hours.csv --closing 25 --pay-early
+    $ cd pay-early
+    $ ../../tmp/main payroll agreement.json calendar.csv staff.csv hours.csv --closing 25 --pay-early
     employee,month,first,last,worked,daily,weekly,period,overtime,to_date
     Aoki,2027-04,2027-04-05,2027-04-25,144:00,1:00,3:00,8:35,12:35,12:35
     Aoki,2027-05,2027-04-26,2027-04-27,14:00,0:00,2:35,11:25,14:00,26:35

@@ -19,7 +19,7 @@ expect_text() {
   grep -qF -- "$2" "$1" || { echo "expected '$2' in $1, but got: $(cat "$1")"; exit 1; }
 }
 
-cp "$example"/* .
+cp "$example"/*.json "$example"/*.csv .
 expect_exit 0 "$PROGRAM" check agreement.json calendar.csv
 expect_text out 'valid, with 22 workdays'
 

@@ -1,0 +1,2 @@
+employee,joined,left
+Aoki,2019-04-01,
