@@ -73,6 +73,7 @@ pub fn settle(
   var payslips = List<Payslip>()
   months = paymonth.split(employed, closing)
   for done, span in months {
+    // Each month so far has one payslip, in order.
     invariant payslips.size == done
     invariant every index, slip in payslips { slip.span == months[index] }
     invariant every slip in payslips {
