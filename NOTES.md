@@ -48,6 +48,7 @@
   two runs comes before any breaches, and is given whether or not the plant has another period.
 - Days after the last closing date of 9999 are paid in 10000-01, which `--month` can't name.
 - `payroll` doesn't know today's date, so the months that have no hours yet show no work.
+- Hours for days after the month that `--month` names are still checked.
 - If nobody was employed in the month that `--month` names, only the header is printed.
 
 ### Refusals

@@ -198,16 +198,16 @@ in src/workyear/spec, where nothing runs.
   just when there are none, or another day has a record.
 - **Planned hours.** Hours within a valid calendar's plan for a day aren't daily overtime, and
   likewise for a week. No calendar makes regular time more than the agreement allows, and an invalid
-  one never gives less overtime in total.
+  one never gives less overtime in total than another with the same period and standard hours.
 - **Pay months.** Each day employed is in the right pay month, and each month pays what this page
   says, early or not. The months add up to the totals, and no figure is negative. No hours, joining
   or leaving after a closing date change that month. This holds across monthly runs only if they
   have the same agreement, calendar, closing day and choice of paying early, and nothing in a closed
   month is corrected.
-- **The command.** In files that it accepts, no line is skipped, and the parsed limits, dates and
-  hours reach the library unchanged. It never uses standard hours over 8:00 or 40:00. Everyone who
-  was employed is settled from their own dates and hours, with the options given. Their rows are
-  made with the library's dates and figures, apart from the columns named below.
+- **The command.** In files that it accepts, no row is skipped, and the parsed agreement and hours
+  reach the library unchanged. It never uses standard hours over 8:00 or 40:00. Everyone who was
+  employed is settled over their own days and hours, with the options given. Their rows are made
+  with the library's dates and figures, apart from the columns that are named below as only tested.
 
 ## What's only tested
 `stet test --scripts` runs the tests, along with this page's examples and a year for 4,000 people.
